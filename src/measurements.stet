@@ -1,5 +1,6 @@
-// The inharmonicity that was measured on some keys.
+// The inharmonicity that was measured on some keys, and what follows from it for the others.
 import ./keyboard { Key }
+import ./rounding { divide_rounded, is_rounded }
 
 // The stiff-string coefficient B, times one million.
 pub type Inharmonicity = Int where 0 <= it <= 30_000
@@ -34,4 +35,40 @@ pub fn apply_measurement(take measured: Measurements, key: Int, b: Int) -> (Meas
   at = pairs.partition_point(pair => pair.key < key)
   if at < pairs.size and pairs[at].key == key { pairs[at] = new } else { pairs.insert(at, new) }
   (pairs, true)
+}
+
+// Gives any key's inharmonicity (R3, P2).
+pub fn interpolate(measured: Measurements, key: Key) -> Inharmonicity {
+  require not measured.is_empty()
+  claim every pair in measured {
+    if pair.key == key { result == pair.b }
+  }
+
+  claim if key < measured[0].key { result == measured[0].b }
+  claim if key > measured[measured.size - 1].key { result == measured[measured.size - 1].b }
+  claim every i in 1..measured.size {
+    p = measured[i - 1]
+    q = measured[i]
+    if p.key < key < q.key {
+      is_rounded(result, p.b * (q.key - key) + q.b * (key - p.key), q.key - p.key)
+    }
+  }
+
+  // It's never below the least measured value, nor above the greatest.
+  claim any pair in measured { pair.b <= result }
+  claim any pair in measured { pair.b >= result }
+  claim never panics
+
+  at = measured.partition_point(pair => pair.key < key)
+  if at == measured.size { return measured[at - 1].b }
+  if at == 0 or measured[at].key == key { return measured[at].b }
+  between(measured[at - 1], measured[at], key)
+}
+
+fn between(below: Measurement, above: Measurement, key: Key) -> Inharmonicity {
+  require below.key < key < above.key
+  claim min(below.b, above.b) <= result <= max(below.b, above.b)
+
+  total = below.b * (above.key - key) + above.b * (key - below.key)
+  divide_rounded(total, above.key - below.key)
 }
