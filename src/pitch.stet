@@ -1,0 +1,35 @@
+// Frequencies and beats (R7). Nothing else is computed in floating point.
+import ./keyboard { Key, ReferenceKey }
+import ./measurements { Inharmonicity }
+import ./octaves { Partial, sharpness }
+
+const microcents_per_semitone = 100_000_000.0
+const microcents_per_octave = 1_200_000_000.0
+
+pub type ReferencePitch = Int where 20_000 <= it <= 5_000_000
+
+pub data Reference { key: ReferenceKey, millihertz: ReferencePitch }
+
+// A key as it's to be tuned. Its deviation from equal temperament is in microcents.
+pub data Note { key: Key, b: Inharmonicity, deviation: i128 }
+
+// Returns the frequency of partial n. It's in millihertz, and not hertz, so that the reference
+// pitch is a whole number, which a float holds exactly.
+pub fn Note.partial_millihertz(self, n: Partial, reference: Reference) -> F64 {
+  tempered = F64(@key - reference.key) * microcents_per_semitone
+  microcents = tempered + F64(@deviation) + F64(sharpness(@b, n))
+  F64(n * reference.millihertz) * (microcents / microcents_per_octave).exp2()
+}
+
+// Returns an octave's beats per second, in the order of the types. A positive rate means wide.
+pub fn beat_rates(lower: Note, upper: Note, reference: Reference) -> [F64; 4] {
+  require upper.key == lower.key + 12
+
+  var rates = [0.0; 4]
+  for m in 1..=4 {
+    gap = upper.partial_millihertz(m, reference) - lower.partial_millihertz(2 * m, reference)
+    rates[m - 1] = gap / 1000.0
+  }
+
+  rates
+}

@@ -1,0 +1,43 @@
+import ./octaves { Weight, octave_stretch }
+
+const concert_pitch = Reference { key: 49, millihertz: 440_000 }
+
+test "the reference key's first partial is exactly at pitch" (
+  reference: Reference,
+  b: Inharmonicity,
+) {
+  note = Note { key: reference.key, b, deviation: 0 }
+  expect note.partial_millihertz(1, reference) == F64(reference.millihertz)
+}
+
+test "an ideal string's partials are whole multiples" (n: Partial) {
+  note = Note { key: 1, b: 0, deviation: 0 }
+  expect note.partial_millihertz(n, concert_pitch) == F64(27_500 * n)
+}
+
+test "the spec's second example" {
+  lower = Note { key: 37, b: 100, deviation: -1_212_400 }
+  upper = Note { key: 49, b: 100, deviation: 0 }
+  expect beat_rates(lower, upper, concert_pitch).map(rate => rate.to_fixed(2))
+    == ["0.24", "0.09", "-0.86", "-3.00"]
+}
+
+// The beats of the octave A3 to A4.
+fn rates_at(stretch: Int, lower_b: Inharmonicity, upper_b: Inharmonicity) -> [F64; 4] {
+  lower = Note { key: 37, b: lower_b, deviation: -stretch }
+  beat_rates(lower, Note { key: 49, b: upper_b, deviation: 0 }, concert_pitch)
+}
+
+test "an octave that's tuned to one type doesn't beat in it, and a wider one is positive" (
+  lower_b: Inharmonicity,
+  upper_b: Inharmonicity,
+) {
+  for index in 0..4 {
+    var weights: [Weight; 4] = [0; 4]
+    weights[index] = 1
+    stretch = octave_stretch(lower_b, upper_b, weights)
+    expect rates_at(stretch, lower_b, upper_b)[index].abs() < 1e-9
+    expect rates_at(stretch + 1, lower_b, upper_b)[index] > 0.0
+    expect rates_at(stretch - 1, lower_b, upper_b)[index] < 0.0
+  }
+}
