@@ -26,6 +26,7 @@ pub spec fn ideal(lower: Int, upper: Int, m: Int) -> Int {
 
 // Says that `stretch` is R5's S.
 pub spec fn is_compromise(stretch: Int, lower: Int, upper: Int, weights: Weights) -> Bool {
+  opaque
   total = weights[0] * ideal(lower, upper, 1)
     + weights[1] * ideal(lower, upper, 2)
     + weights[2] * ideal(lower, upper, 3)

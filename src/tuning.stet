@@ -1,0 +1,65 @@
+// The settings that a tuner has made, and the tuning that follows from them.
+import ./curve { deviations }
+import ./keyboard { Key }
+import ./measurements { Inharmonicity, Measurements, interpolate }
+import ./octaves { Weights, is_compromise, octave_stretch }
+import ./pitch { Note, Reference }
+
+// Every array here has key k at index k - 1.
+
+// The weights row that starts at each key, if any. One always starts at key 1.
+pub type WeightsRows = [Weights?; 88] where it[0] is not none
+
+pub data Settings { measured: Measurements, rows: WeightsRows, reference: Reference }
+
+// The settings at start (R2).
+pub fn Settings.new() -> Settings {
+  var rows: [Weights?; 88] = [none; 88]
+  rows[0] = [1, 1, 1, 0]
+  Settings { measured: [], rows, reference: Reference { key: 49, millihertz: 440_000 } }
+}
+
+pub data Tuning { inharmonicities: [Inharmonicity; 88], deviations: [i128; 88] }
+
+pub fn Settings.tuning(self) -> Tuning {
+  require not @measured.is_empty()
+  claim every at in 0..88 { result.inharmonicities[at] == interpolate(@measured, at + 1) }
+  claim result.deviations[@reference.key - 1] == 0
+
+  // Each octave is stretched by the last row that starts at or below its lower key.
+  claim every at in 0..76 {
+    row_in_force(@rows, at) is some(weights)
+      and is_compromise(
+        result.deviations[at + 12] - result.deviations[at],
+        result.inharmonicities[at],
+        result.inharmonicities[at + 12],
+        weights,
+      )
+  }
+
+  var inharmonicities: [Inharmonicity; 88] = [0; 88]
+  for at in 0..88 { inharmonicities[at] = interpolate(@measured, at + 1) }
+
+  var stretches = [0; 76], weights = @rows[0] else never
+  for at in 0..76 {
+    invariant row_in_force(@rows, max(at - 1, 0)) == weights
+    invariant every done in 0..at {
+      row_in_force(@rows, done) is some(row)
+        and is_compromise(stretches[done], inharmonicities[done], inharmonicities[done + 12], row)
+    }
+
+    if @rows[at] is some(row) { weights = row }
+    stretches[at] = octave_stretch(inharmonicities[at], inharmonicities[at + 12], weights)
+  }
+
+  Tuning { inharmonicities, deviations: deviations(stretches, @reference.key) }
+}
+
+spec fn row_in_force(rows: WeightsRows, at: Int) -> Weights? {
+  if not (0 <= at < 88) { return none }
+  if rows[at] is some(row) { row } else { row_in_force(rows, at - 1) }
+}
+
+pub fn Tuning.note(self, key: Key) -> Note {
+  Note { key, b: @inharmonicities[key - 1], deviation: @deviations[key - 1] }
+}
