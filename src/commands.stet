@@ -1,0 +1,60 @@
+// What a line asks for, or why it's refused.
+import ./keyboard { Key, OctaveKey, ReferenceKey }
+import ./lines { Line }
+import ./octaves { Weight, Weights }
+import ./pitch { Reference, ReferencePitch }
+
+// Each name is the word that's printed after `error`. They're in the order in which they apply.
+pub type Refusal = unknown | missing | malformed | range | zero | unmeasured
+
+pub type Command = change(Change) | query(Query)
+
+// A measurement's limits are left to `apply_measurement`.
+pub type Change = measure(key: Int, b: Int) | weights(Key, Weights) | reference(Reference)
+pub type Query = inharm(Key) | target(Key) | all_targets | beats(OctaveKey)
+
+table Verb    | word: Str | argument_count: Int {
+  measure     | "measure" | 2
+  weights     | "weights" | 5
+  reference   | "ref"     | 2
+  inharm      | "inharm"  | 1
+  target      | "target"  | 1
+  all_targets | "table"   | 0
+  beats       | "beats"   | 1
+}
+
+pub fn parse(line: Line) -> Command {
+  verb = Verb.all.first_where(verb => verb.word.bytes == line.name) else fail Refusal.unknown
+  if line.arguments.size < verb.argument_count { fail Refusal.missing }
+  if line.arguments.size > verb.argument_count { fail Refusal.malformed }
+
+  var numbers = List<Int>()
+  for argument in line.arguments { numbers.push(argument else fail Refusal.malformed) }
+
+  match verb {
+    :measure => :change(:measure(numbers[0], numbers[1]))
+    :weights => :change(:weights(to_key(numbers[0]), to_weights(numbers[1..])))
+    :reference => :change(:reference(to_reference(numbers[0], numbers[1])))
+    :inharm => :query(:inharm(to_key(numbers[0])))
+    :target => :query(:target(to_key(numbers[0])))
+    :all_targets => :query(:all_targets)
+    :beats => :query(:beats(OctaveKey.of(numbers[0]) else fail Refusal.range))
+  }
+}
+
+fn to_key(number: Int) -> Key { Key.of(number) else fail Refusal.range }
+
+fn to_weights(numbers: [Int]) -> Weights {
+  require numbers.size == 4
+
+  var weights: [Weight; 4] = [0; 4]
+  for at, number in numbers { weights[at] = Weight.of(number) else fail Refusal.range }
+  Weights.of(weights) else fail Refusal.zero
+}
+
+fn to_reference(key: Int, millihertz: Int) -> Reference {
+  Reference {
+    key: ReferenceKey.of(key) else fail Refusal.range,
+    millihertz: ReferencePitch.of(millihertz) else fail Refusal.range,
+  }
+}

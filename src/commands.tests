@@ -1,0 +1,56 @@
+import ./lines { Scanner }
+
+fn parse_text(text: Str) -> Command {
+  var scanner = Scanner.new()
+  scanner.feed(text, _ => panic("a test gives just one line"))
+  parse(scanner.finish())
+}
+
+test "each command, at the ends of its limits" {
+  expect parse_text("measure 049 100") == :change(:measure(49, 100))
+  expect parse_text("weights 1 0 0 0 1") == :change(:weights(1, [0, 0, 0, 1]))
+  expect parse_text("weights 88 100 3 2 0") == :change(:weights(88, [100, 3, 2, 0]))
+  expect parse_text("ref 13 20000")
+    == :change(:reference(Reference { key: 13, millihertz: 20_000 }))
+  expect parse_text("ref 88 5000000")
+    == :change(:reference(Reference { key: 88, millihertz: 5_000_000 }))
+  expect parse_text("inharm 1") == :query(:inharm(1))
+  expect parse_text("target 88") == :query(:target(88))
+  expect parse_text("table") == :query(:all_targets)
+  expect parse_text("beats 1") == :query(:beats(1))
+  expect parse_text("beats 76") == :query(:beats(76))
+}
+
+test "a command is one of the seven words exactly" {
+  expect parse_text(
+    each("tune x", "Table", "tab", "measures 1 1", "reference 49 440000", "1")
+  ) fails Refusal.unknown
+}
+
+test "too few fields is reported before one that isn't a number" {
+  expect parse_text(
+    each("measure x", "weights 1 1 1 x", "ref 49", "inharm", "target", "beats")
+  ) fails Refusal.missing
+}
+
+test "a malformed line is reported before a number that's out of range" {
+  expect parse_text(
+    each("table 1", "target 0 0", "ref 0 x", "beats -1", "weights 0 1 1 1 1 1 1 1")
+  ) fails Refusal.malformed
+}
+
+test "a number just past its limits is out of range" {
+  expect parse_text(
+    each("inharm 0", "inharm 89", "target 0", "target 89", "beats 0", "beats 77")
+  ) fails Refusal.range
+  expect parse_text(
+    each("ref 12 440000", "ref 89 440000", "ref 49 19999", "ref 49 5000001")
+  ) fails Refusal.range
+}
+
+test "weights are checked for range before they're checked for zero" {
+  expect parse_text(
+    each("weights 0 0 0 0 0", "weights 89 0 0 0 0", "weights 1 0 0 0 101")
+  ) fails Refusal.range
+  expect parse_text("weights 1 0 0 0 00") fails Refusal.zero
+}
