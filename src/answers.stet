@@ -1,0 +1,81 @@
+// Carries out each line, and words its answer.
+import ./commands { Change, Query, Refusal }
+import ./lines { Line }
+import ./measurements { apply_measurement }
+import ./pitch { Note, Reference, beat_rates }
+import ./rounding { divide_rounded }
+import ./tuning { Settings }
+
+// A Decimal prints all of its places, and has no negative zero.
+type Thousandths = Decimal(3)
+type Hundredths = Decimal(2)
+
+// Returns all that's printed for the line, with its line ends.
+pub fn answer(edit settings: Settings, line: Line) -> Text {
+  if line.is_blank_or_comment() { return "" }
+  carry_out(edit settings, line) catch refusal { "error {refusal.name}\n" }
+}
+
+fn carry_out(edit settings: Settings, line: Line) -> Text {
+  // Neither a refused line nor a query changes anything.
+  claim if fails { identical(settings, old settings) }
+  claim if commands.parse(line) returns :query(_) { identical(settings, old settings) }
+
+  match commands.parse(line) {
+    :change(change) => {
+      apply(edit settings, change)
+      "ok\n"
+    }
+    :query(query) => report(settings, query)
+  }
+}
+
+fn apply(edit settings: Settings, change: Change) {
+  match change {
+    :measure(key, b) => {
+      (measured, is_allowed) = apply_measurement(settings.measured, key, b)
+      if not is_allowed { fail Refusal.range }
+      settings.measured = measured
+    }
+    :weights(key, weights) => settings.rows[key - 1] = weights
+    :reference(reference) => settings.reference = reference
+  }
+}
+
+fn report(settings: Settings, query: Query) -> Text {
+  if settings.measured.is_empty() { fail Refusal.unmeasured }
+
+  tuning = settings.tuning()
+  match query {
+    :inharm(key) => "{key} {tuning.note(key).b}\n"
+    :target(key) => target_line(tuning.note(key), settings.reference)
+    :all_targets => {
+      var text = ""
+      for key in 1..=88 { text.add(target_line(tuning.note(key), settings.reference)) }
+      text
+    }
+    :beats(key) => beats_line(tuning.note(key), tuning.note(key + 12), settings.reference)
+  }
+}
+
+fn target_line(note: Note, reference: Reference) -> Text {
+  microcents = Int.of(note.deviation) else panic("no key is stretched by even ten octaves")
+  cents = Thousandths.units(divide_rounded(microcents, 1000))
+  hertz = Thousandths.units(nearest_int(note.partial_millihertz(1, reference)))
+  "{note.key} {note.b} {cents} {hertz}\n"
+}
+
+fn beats_line(lower: Note, upper: Note, reference: Reference) -> Text {
+  require upper.key == lower.key + 12
+
+  var text = "{lower.key}"
+  for rate in beat_rates(lower, upper, reference) {
+    text.add(" {Hundredths.units(nearest_int(rate * 100.0))}")
+  }
+
+  text + "\n"
+}
+
+fn nearest_int(x: F64) -> Int {
+  x.round().to_int() else panic("the limits keep every partial below a gigahertz")
+}
