@@ -23,6 +23,7 @@ pub type Scanner {
   // Whether a CR belongs to a field depends on the next byte, which may be in the next chunk.
   has_pending_return: Bool,
 }
+  claim if @position is :in_argument { not @line.arguments.is_empty() }
 
 pub fn Scanner.new() -> Scanner {
   Scanner { line: Line {}, position: :between_fields, has_pending_return: false }
