@@ -1,4 +1,5 @@
 import ./lines { Scanner }
+import ./measurements { Measurement }
 
 // Answers the lines from a fresh start, and returns the last answer.
 fn last_answer(script: Str) -> Text {
@@ -40,4 +41,100 @@ test "half a thousandth of a cent goes away from zero" {
 
 test "half a millihertz rounds up" {
   expect last_answer("measure 49 0\nref 49 440001\ntarget 37") == "37 0 0.000 220.001\n"
+}
+
+// A generated line. Its numbers reach a little past their limits, so some lines are refused.
+type NearKey = Int where 0 <= it <= 89
+type NearB = Int where 0 <= it <= 30_001
+type NearWeight = Int where 0 <= it <= 101
+type NearPitch = Int where 19_999 <= it <= 5_000_001
+
+type Step =
+  | measure(NearKey, NearB)
+  | weights(NearKey, [NearWeight; 4])
+  | reference(NearKey, NearPitch)
+  | inharm(NearKey)
+  | target(NearKey)
+  | beats(NearKey)
+  | all_targets
+  | mistake(Mistake, NearKey)
+
+table Mistake  | verb: Str | rest: Str {
+  unknown      | "tune"    | "5"
+  too_few      | "weights" | "1 2 3"
+  too_many     | "measure" | "5 5"
+  negative     | "measure" | "-1"
+  zero_weights | "weights" | "0 0 0 0"
+  large_weight | "weights" | "1 2 3 101"
+  low_pitch    | "ref"     | "440"
+}
+
+fn Step.line(self) -> Text {
+  match self {
+    :measure(key, b) => "measure {key} {b}"
+    :weights(key, w) => "weights {key} {w[0]} {w[1]} {w[2]} {w[3]}"
+    :reference(key, millihertz) => "ref {key} {millihertz}"
+    :inharm(key) => "inharm {key}"
+    :target(key) => "target {key}"
+    :beats(key) => "beats {key}"
+    :all_targets => "table"
+    :mistake(mistake, key) => "{mistake.verb} {key} {mistake.rest}"
+  }
+}
+
+// Returns one answer for each step.
+fn answer_all(steps: [Step]) -> List<Text> {
+  var settings = Settings.new(), scanner = Scanner.new(), answers = List<Text>()
+  for step in steps {
+    scanner.feed("{step.line()}\n", line => answers.push(answer(edit settings, line)))
+  }
+
+  answers
+}
+
+test "P5: the reference key is exactly at pitch" (
+  before: List<Step>,
+  measurement: Measurement,
+  after: List<Step>,
+) {
+  var steps = before + [Step.measure(measurement.key, measurement.b)] + after
+  var key: NearKey = 49, millihertz = 440_000
+  for step in steps {
+    if step is :reference(k, pitch) and 13 <= k <= 88 and 20_000 <= pitch <= 5_000_000 {
+      key = k
+      millihertz = pitch
+    }
+  }
+
+  steps.push(:target(key))
+  target = answer_all(steps)[steps.size - 1]
+  expect target.starts_with("{key} ")
+  expect target.ends_with(" 0.000 {millihertz / 1000}.{(millihertz % 1000).zero_pad(3)}\n")
+}
+
+test "P6: removing the refused lines changes no other answer" (script: List<Step>) {
+  steps = script + [Step.measure(49, 100), Step.all_targets]
+  var kept = List<Step>(), kept_answers = List<Text>()
+  for at, text in answer_all(steps) {
+    if text.starts_with("error ") { continue }
+    kept.push(steps[at])
+    kept_answers.push(text)
+  }
+
+  expect answer_all(kept) == kept_answers
+}
+
+test "P6: swapping adjacent measurements of different keys changes no later answer" (
+  before: List<Step>,
+  first: (NearKey, NearB),
+  second: (NearKey, NearB),
+  after: List<Step>,
+) {
+  if first.0 == second.0 { return }
+
+  pair = [Step.measure(first.0, first.1), Step.measure(second.0, second.1)]
+  in_order = answer_all(before + pair + after + [Step.all_targets])
+  var swapped = answer_all(before + pair.reversed() + after + [Step.all_targets])
+  swapped.swap(before.size, before.size + 1)
+  expect swapped == in_order
 }
