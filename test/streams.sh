@@ -1,0 +1,60 @@
+#!/bin/sh
+# Tries the built program, $PROGRAM, on real streams that fail, and on very large input.
+set -eu
+
+# Checks the last run, which left its exit code in $code and its output in the files out and err.
+expect_run() {
+  got="$code|$(cat out)|$(cat err)"
+  [ "$got" = "$2" ] || { echo "$1: expected '$2', but got '$got'"; exit 1; }
+  code=0
+  : > out
+}
+
+# Prints $2 copies of the character $1.
+repeat() { head -c "$2" /dev/zero | tr '\0' "$1"; }
+
+code=0
+echo 'measure 49 100' > in
+
+# The input that the program leaves unread is printed by cat.
+{ "$PROGRAM" --help || code=$?; cat; } < in > out 2> err
+expect_run 'an argument' '2|measure 49 100|usage'
+
+"$PROGRAM" < . > out 2> err || code=$?
+expect_run 'input that is a folder' '3||io'
+
+"$PROGRAM" 0> write-only > out 2> err || code=$?
+expect_run 'input that is not open for reading' '3||io'
+
+"$PROGRAM" < in > /dev/full 2> err || code=$?
+expect_run 'a full disk' '3||io'
+
+{ cat in; yes table | head -n 10000; } > tables
+{ "$PROGRAM" < tables 2> err || echo $? > status; } | head -n 1 > out
+code=$(cat status)
+expect_run 'a reader that goes away' '3|ok|io'
+
+long=50000000
+{
+  printf 'measure'; repeat ' ' $long; repeat 0 $long; echo '49 100'
+  printf 'target '; repeat 9 $long; echo
+  printf 'table '; yes 1 | head -c $long | tr '\n' ' '; echo
+  repeat x $long; echo
+  repeat '#' $long; echo
+  echo 'inharm 49'
+} | "$PROGRAM" > out 2> err || code=$?
+expect_run 'very long lines' '0|ok
+error range
+error malformed
+error unknown
+49 100|'
+
+# Every key is measured, and the settings change before each query.
+{
+  seq 88 | sed 's/.*/measure & 100/'
+  yes "$(printf 'measure 88 100\ntarget 37')" | head -n 1000000
+} > many
+"$PROGRAM" < many > answers 2> err || code=$?
+sort answers | uniq -c | sed 's/^ *//' > out
+expect_run 'a million lines' '0|500000 37 100 -1.212 219.846
+500088 ok|'
