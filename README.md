@@ -2,3 +2,60 @@
 
 From the inharmonicity of a few keys of a piano, this works out a target pitch for every key and the
 beats to listen for in each octave. SPEC.md has the exact rules.
+
+## Running it
+`stet build` writes the program to tmp/main. It takes no arguments, and answers one operation on
+each line of standard input:
+
+    $ printf 'measure 49 100\ntarget 37\nbeats 37\n' | tmp/main
+    ok
+    37 100 -1.212 219.846
+    37 0.24 0.09 -0.86 -3.00
+
+So A3 is to be 1.212 cents flat, at 219.846 Hz. Its octave with A4 then beats slightly wide as 2:1
+and 4:2, and narrow as 6:3 and 8:4.
+
+| Operation | What it does |
+|-|-|
+| `measure KEY B` | Records a key's inharmonicity, in millionths. Keys are 1 (A0) to 88 (C8). |
+| `weights KEY W1 W2 W3 W4` | Weighs the octave types 2:1, 4:2, 6:3 and 8:4, from KEY up to the next row. |
+| `ref KEY MHZ` | Sets the reference key, and its pitch in thousandths of a hertz. |
+| `inharm KEY` | Prints `KEY B`. |
+| `target KEY` | Prints `KEY B CENTS HZ`. |
+| `table` | Prints that for all 88 keys. |
+| `beats KEY` | Prints the key, and the four beat rates of the octave above it. |
+
+## The library
+These five functions are pure. `Settings.tuning`, in src/tuning.stet, shows how the middle three fit
+together.
+
+| Function | Module |
+|-|-|
+| `apply_measurement(measured, key, b)` | src/measurements.stet |
+| `interpolate(measured, key)` | src/measurements.stet |
+| `octave_stretch(lower_b, upper_b, weights)` | src/octaves.stet |
+| `deviations(stretches, reference_key)` | src/curve.stet |
+| `beat_rates(lower_note, upper_note, reference)` | src/pitch.stet |
+
+## What's proved
+- A measurement is accepted exactly when it's within the limits. It replaces only that key's, and
+  the list stays in order. A refusal leaves the list as it was (P1).
+- A measured key keeps its value, and any other gets R3's, which is never beyond the least or the
+  greatest that was measured (P2).
+- An octave's stretch is the weighted average of the types' ideal stretches, rounded to the nearest
+  microcent with halves away from zero (P3). It's never beyond what the weighted types ask for.
+- Whatever the stretches are, the reference key's deviation is zero, the octave below it is divided
+  evenly, and all 76 octaves have exactly their stretch (P4).
+- The tuning that's worked out from the settings gives each octave the stretch for its own two keys
+  and the weights row in force there.
+- A refused line or a query leaves the settings as they were.
+
+## What's only tested
+- Reading lines, choosing the error word, storing the settings, and printing the answers.
+- Hertz and beat rates. test/model.py compares whole sessions with a 50-digit model, to R8's bounds.
+- That the reference key prints exactly its pitch (P5), and that removing refused lines or swapping
+  measurements changes no answer (P6), on generated sessions.
+- Exit codes, streams that fail, lines of 100 MB and a million lines of input.
+
+That a deviation, a frequency or a rate fits in a 64-bit integer is checked each time one is printed.
+The limits keep them far smaller.
