@@ -1,5 +1,6 @@
 // Carries out each line, and words its answer.
 import ./commands { Change, Query, Refusal }
+import ./line_rules { error_line, first_refusal, is_ignored, is_query, starts_with_digit }
 import ./lines { Line }
 import ./measurements { apply_measurement }
 import ./pitch { Note, Reference, beat_rates }
@@ -12,11 +13,27 @@ type Hundredths = Decimal(2)
 
 // Returns all that's printed for the line, with its line ends.
 pub fn answer(edit settings: Settings, line: Line) -> Text {
+  // A line gets the first error word that applies, and is accepted if none does.
+  spec refused = first_refusal(line, (old settings).measured.size > 0)
+  claim if is_ignored(line) {
+    result == ""
+  } else if refused is some(refusal) {
+    result == error_line(refusal)
+  } else if is_query(line) {
+    starts_with_digit(result)
+  } else {
+    result == "ok\n"
+  }
+
   if line.is_blank_or_comment() { return "" }
   carry_out(edit settings, line) catch refusal { "error {refusal.name}\n" }
 }
 
 fn carry_out(edit settings: Settings, line: Line) -> Text {
+  spec refused = first_refusal(line, (old settings).measured.size > 0)
+  claim succeeds == (refused is none)
+  claim if fails refusal { refused == refusal }
+
   // Neither a refused line nor a query changes anything.
   claim if fails { identical(settings, old settings) }
   claim if commands.parse(line) returns :query(_) { identical(settings, old settings) }
@@ -43,6 +60,8 @@ fn apply(edit settings: Settings, change: Change) {
 }
 
 fn report(settings: Settings, query: Query) -> Text {
+  claim if succeeds { starts_with_digit(result) }
+
   if settings.measured.is_empty() { fail Refusal.unmeasured }
 
   tuning = settings.tuning()

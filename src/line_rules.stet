@@ -1,0 +1,75 @@
+// What SPEC.md asks of a line, for the claims in answers.stet.
+//
+// The words and limits are written out again on purpose. If they came from the code, one slip would
+// change both the code and the claims that check it.
+import ./commands { Refusal }
+import ./lines { Line }
+
+pub spec fn is_ignored(line: Line) -> Bool { line.name.size == 0 or line.name[0] == '#' }
+
+pub spec fn is_command(line: Line, word: Str) -> Bool { line.name == word.bytes }
+
+pub spec fn is_query(line: Line) -> Bool {
+  is_command(line, "inharm")
+    or is_command(line, "target")
+    or is_command(line, "table")
+    or is_command(line, "beats")
+}
+
+// The number in an argument. One that's absent or isn't a number gives -1, which no limit allows.
+pub spec fn number(line: Line, at: Int) -> Int {
+  if 0 <= at < line.arguments.size and line.arguments[at] is some(value) { value } else { -1 }
+}
+
+// The first of the failures that applies, or none if the line has to be accepted.
+pub spec fn first_refusal(line: Line, has_measurement: Bool) -> Refusal? {
+  wanted = arguments_wanted(line) else return :unknown
+  if line.arguments.size < wanted { return :missing }
+  if line.arguments.size > wanted or any argument in line.arguments { argument is none } {
+    return :malformed
+  }
+
+  if not is_within_limits(line) { return :range }
+  if is_command(line, "weights") and every at in 1..=4 { number(line, at) == 0 } { return :zero }
+  if is_query(line) and not has_measurement { return :unmeasured }
+  none
+}
+
+spec fn arguments_wanted(line: Line) -> Int? {
+  if is_command(line, "table") { return 0 }
+  if is_query(line) { return 1 }
+  if is_command(line, "measure") or is_command(line, "ref") { return 2 }
+  if is_command(line, "weights") { return 5 }
+  none
+}
+
+spec fn is_within_limits(line: Line) -> Bool {
+  if is_command(line, "table") { return true }
+
+  key = number(line, 0)
+  if is_command(line, "measure") { return 1 <= key <= 88 and 0 <= number(line, 1) <= 30_000 }
+  if is_command(line, "weights") {
+    return 1 <= key <= 88 and every at in 1..=4 { 0 <= number(line, at) <= 100 }
+  }
+
+  if is_command(line, "ref") {
+    return 13 <= key <= 88 and 20_000 <= number(line, 1) <= 5_000_000
+  }
+
+  if is_command(line, "beats") { return 1 <= key <= 76 }
+  1 <= key <= 88
+}
+
+pub spec fn error_line(refusal: Refusal) -> Str {
+  match refusal {
+    :unknown => "error unknown\n"
+    :missing => "error missing\n"
+    :malformed => "error malformed\n"
+    :range => "error range\n"
+    :zero => "error zero\n"
+    :unmeasured => "error unmeasured\n"
+  }
+}
+
+// A query's answer starts with a key, so it can't be taken for `ok` or an error.
+pub spec fn starts_with_digit(text: [u8]) -> Bool { text.size > 0 and '0' <= text[0] <= '9' }
