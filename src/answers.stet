@@ -1,6 +1,8 @@
 // Carries out each line, and words its answer.
 import ./commands { Change, Query, Refusal }
-import ./line_rules { error_line, first_refusal, is_ignored, is_query, starts_with_digit }
+import ./line_rules {
+  error_line, first_refusal, is_command, is_ignored, is_query, is_stored, number, starts_with_digit,
+}
 import ./lines { Line }
 import ./measurements { apply_measurement }
 import ./pitch { Note, Reference, beat_rates }
@@ -25,6 +27,18 @@ pub fn answer(edit settings: Settings, line: Line) -> Text {
     result == "ok\n"
   }
 
+  // An accepted change is stored as it was entered, and no other line changes anything.
+  claim if refused is none and not is_query(line) {
+    is_stored(line, old settings, settings)
+  } else {
+    identical(settings, old settings)
+  }
+
+  // Whatever the line is, a measurement stays until its own key is measured again.
+  claim every pair in (old settings).measured {
+    settings.measured.has(pair) or (is_command(line, "measure") and number(line, 0) == pair.key)
+  }
+
   if line.is_blank_or_comment() { return "" }
   carry_out(edit settings, line) catch refusal { "error {refusal.name}\n" }
 }
@@ -33,6 +47,7 @@ fn carry_out(edit settings: Settings, line: Line) -> Text {
   spec refused = first_refusal(line, (old settings).measured.size > 0)
   claim succeeds == (refused is none)
   claim if fails refusal { refused == refusal }
+  claim if succeeds and not is_query(line) { is_stored(line, old settings, settings) }
 
   // Neither a refused line nor a query changes anything.
   claim if fails { identical(settings, old settings) }

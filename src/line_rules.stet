@@ -4,6 +4,8 @@
 // change both the code and the claims that check it.
 import ./commands { Refusal }
 import ./lines { Line }
+import ./measurements { Measurements }
+import ./tuning { Settings, WeightsRows }
 
 pub spec fn is_ignored(line: Line) -> Bool { line.name.size == 0 or line.name[0] == '#' }
 
@@ -73,3 +75,43 @@ pub spec fn error_line(refusal: Refusal) -> Str {
 
 // A query's answer starts with a key, so it can't be taken for `ok` or an error.
 pub spec fn starts_with_digit(text: [u8]) -> Bool { text.size > 0 and '0' <= text[0] <= '9' }
+
+// Says that the settings hold what an accepted `measure`, `weights` or `ref` entered, and are
+// otherwise as they were.
+pub spec fn is_stored(line: Line, before: Settings, after: Settings) -> Bool {
+  key = number(line, 0)
+  if is_command(line, "measure") {
+    is_measurement_stored(key, number(line, 1), before.measured, after.measured)
+      and after.rows == before.rows
+      and after.reference == before.reference
+  } else if is_command(line, "weights") {
+    is_row_stored(line, before.rows, after.rows)
+      and after.measured == before.measured
+      and after.reference == before.reference
+  } else {
+    after.reference.key == key
+      and after.reference.millihertz == number(line, 1)
+      and after.measured == before.measured
+      and after.rows == before.rows
+  }
+}
+
+spec fn is_measurement_stored(key: Int, b: Int, before: Measurements, after: Measurements) -> Bool {
+  is_added = any pair in after { pair.key == key and pair.b == b }
+  is_none_lost = every pair in before { pair.key == key or after.has(pair) }
+  is_none_made_up = every pair in after {
+    if pair.key == key { pair.b == b } else { before.has(pair) }
+  }
+
+  is_added and is_none_lost and is_none_made_up
+}
+
+spec fn is_row_stored(line: Line, before: WeightsRows, after: WeightsRows) -> Bool {
+  every at in 0..88 {
+    if at + 1 == number(line, 0) {
+      after[at] is some(row) and every m in 1..=4 { row[m - 1] == number(line, m) }
+    } else {
+      after[at] == before[at]
+    }
+  }
+}

@@ -14,6 +14,10 @@ pub data Settings { measured: Measurements, rows: WeightsRows, reference: Refere
 
 // The settings at start (R2).
 pub fn Settings.new() -> Settings {
+  claim result.measured.is_empty()
+  claim result.rows[0] == [1, 1, 1, 0] and every at in 1..88 { result.rows[at] is none }
+  claim result.reference.key == 49 and result.reference.millihertz == 440_000
+
   var rows: [Weights?; 88] = [none; 88]
   rows[0] = [1, 1, 1, 0]
   Settings { measured: [], rows, reference: Reference { key: 49, millihertz: 440_000 } }
