@@ -7,7 +7,7 @@ import ./lines { Line }
 import ./measurements { apply_measurement }
 import ./pitch { Note, Reference, beat_rates }
 import ./rounding { divide_rounded }
-import ./tuning { Settings }
+import ./tuning { Settings, max_deviation }
 
 // A Decimal prints all of its places, and has no negative zero.
 type Thousandths = Decimal(3)
@@ -93,8 +93,9 @@ fn report(settings: Settings, query: Query) -> Text {
 }
 
 fn target_line(note: Note, reference: Reference) -> Text {
-  microcents = Int.of(note.deviation) else panic("no key is stretched by even ten octaves")
-  cents = Thousandths.units(divide_rounded(microcents, 1000))
+  require -max_deviation <= note.deviation <= max_deviation
+
+  cents = Thousandths.units(divide_rounded(Int(note.deviation), 1000))
   hertz = Thousandths.units(nearest_int(note.partial_millihertz(1, reference)))
   "{note.key} {note.b} {cents} {hertz}\n"
 }

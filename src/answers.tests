@@ -43,6 +43,19 @@ test "half a millihertz rounds up" {
   expect last_answer("measure 49 0\nref 49 440001\ntarget 37") == "37 0 0.000 220.001\n"
 }
 
+// The prover can't follow `exp2`. But a frequency rises with the key, the pitch, B and the
+// deviation, so these are the largest numbers that `nearest_int` can get.
+test "the highest frequency and the fastest beats can be printed" {
+  reference = Reference { key: 13, millihertz: 5_000_000 }
+  expect target_line(Note { key: 88, b: 30_000, deviation: max_deviation }, reference)
+    == "88 30000 13093.920 733037813.120\n"
+
+  deviation = each(max_deviation, -max_deviation)
+  lower = Note { key: 76, b: 30_000, deviation: -deviation }
+  expect beats_line(lower, Note { key: 88, b: 30_000, deviation }, reference)
+    .ends_with(if deviation > 0 { " 3672363141.17\n" } else { " -7547031712.34\n" })
+}
+
 // A generated line. Its numbers reach a little past their limits, so some lines are refused.
 type NearKey = Int where 0 <= it <= 89
 type NearB = Int where 0 <= it <= 30_001

@@ -27,3 +27,36 @@ pub fn deviations(stretches: [Int; 76], reference: ReferenceKey) -> [i128; 88] {
   for at in reverse 0..bottom { curve[at] = curve[at + 12] - stretches[at] }
   curve
 }
+
+// No key is more than seven octaves from a key of the reference octave.
+pub proof fn deviations_are_bounded(stretches: [Int; 76], reference: ReferenceKey, limit: Int) {
+  require every stretch in stretches { -limit <= stretch <= limit }
+  claim every deviation in deviations(stretches, reference) { -8 * limit <= deviation <= 8 * limit }
+
+  curve = deviations(stretches, reference)
+  prove every i in 0..=12 { -limit <= curve[reference - 1 - i] <= limit }
+  prove every at in 0..88 { -8 * limit <= curve[at] <= 8 * limit } by {
+    grows_by_octaves(curve, reference, limit, at, 7)
+  }
+}
+
+proof fn grows_by_octaves(
+  curve: [i128; 88],
+  reference: ReferenceKey,
+  limit: Int,
+  at: Int,
+  octaves: Int,
+) {
+  require every i in 0..=12 { -limit <= curve[reference - 1 - i] <= limit }
+  require every k in 0..76 { -limit <= curve[k + 12] - curve[k] <= limit }
+  require 0 <= at < 88, octaves >= 0
+  require reference - 13 - 12 * octaves <= at < reference + 12 * octaves
+  claim -(octaves + 1) * limit <= curve[at] <= (octaves + 1) * limit
+  decreases octaves
+
+  if at >= reference {
+    grows_by_octaves(curve, reference, limit, at - 12, octaves - 1)
+  } else if at < reference - 13 {
+    grows_by_octaves(curve, reference, limit, at + 12, octaves - 1)
+  }
+}

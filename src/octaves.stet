@@ -11,6 +11,10 @@ pub type Weight = Int where 0 <= it <= 100
 // How much each octave type counts, in the order of the types.
 pub type Weights = [Weight; 4] where it.any(weight => weight > 0)
 
+// No octave is stretched or narrowed by more microcents than 8:4 asks for when B falls from its
+// greatest value to 0.
+pub const max_stretch = 866 * 30_000 * 63
+
 // How many microcents partial n lies above n times the first partial (R4).
 pub fn sharpness(b: Inharmonicity, n: Partial) -> Int { 866 * b * (n * n - 1) }
 
@@ -41,6 +45,7 @@ pub fn octave_stretch(lower: Inharmonicity, upper: Inharmonicity, weights: Weigh
   // The octave is never narrower than all the types that have weight want, nor wider.
   claim any m in 1..=4 { weights[m - 1] > 0 and ideal(lower, upper, m) <= result }
   claim any m in 1..=4 { weights[m - 1] > 0 and ideal(lower, upper, m) >= result }
+  claim -max_stretch <= result <= max_stretch
   claim never panics
 
   var total = 0

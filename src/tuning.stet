@@ -1,8 +1,8 @@
 // The settings that a tuner has made, and the tuning that follows from them.
-import ./curve { deviations }
+import ./curve { deviations, deviations_are_bounded }
 import ./keyboard { Key }
 import ./measurements { Inharmonicity, Measurements, interpolate }
-import ./octaves { Weights, is_compromise, octave_stretch }
+import ./octaves { Weights, is_compromise, max_stretch, octave_stretch }
 import ./pitch { Note, Reference }
 
 // Every array here has key k at index k - 1.
@@ -23,12 +23,16 @@ pub fn Settings.new() -> Settings {
   Settings { measured: [], rows, reference: Reference { key: 49, millihertz: 440_000 } }
 }
 
+// A deviation adds up part of the reference octave's stretch, and at most seven whole ones.
+pub const max_deviation = 8 * max_stretch
+
 pub data Tuning { inharmonicities: [Inharmonicity; 88], deviations: [i128; 88] }
 
 pub fn Settings.tuning(self) -> Tuning {
   require not @measured.is_empty()
   claim every at in 0..88 { result.inharmonicities[at] == interpolate(@measured, at + 1) }
   claim result.deviations[@reference.key - 1] == 0
+  claim every deviation in result.deviations { -max_deviation <= deviation <= max_deviation }
 
   // Each octave is stretched by the last row that starts at or below its lower key.
   claim every at in 0..76 {
@@ -47,6 +51,7 @@ pub fn Settings.tuning(self) -> Tuning {
   var stretches = [0; 76], weights = @rows[0] else never
   for at in 0..76 {
     invariant row_in_force(@rows, max(at - 1, 0)) == weights
+    invariant every stretch in stretches { -max_stretch <= stretch <= max_stretch }
     invariant every done in 0..at {
       row_in_force(@rows, done) is some(row)
         and is_compromise(stretches[done], inharmonicities[done], inharmonicities[done + 12], row)
@@ -56,6 +61,7 @@ pub fn Settings.tuning(self) -> Tuning {
     stretches[at] = octave_stretch(inharmonicities[at], inharmonicities[at + 12], weights)
   }
 
+  proof deviations_are_bounded(stretches, @reference.key, max_stretch)
   Tuning { inharmonicities, deviations: deviations(stretches, @reference.key) }
 }
 
