@@ -3,7 +3,7 @@
 // The words and limits are written out again on purpose. If they came from the code, one slip would
 // change both the code and the claims that check it.
 import ./commands { Refusal }
-import ./lines { Line }
+import ./lines { Line, huge, kept_arguments, kept_name_bytes }
 import ./measurements { Measurements }
 import ./tuning { Settings, WeightsRows }
 
@@ -60,6 +60,16 @@ spec fn is_within_limits(line: Line) -> Bool {
 
   if is_command(line, "beats") { return 1 <= key <= 76 }
   1 <= key <= 88
+}
+
+// A line that reaches one of the scanner's bounds is refused as it would be whole.
+pub proof fn cutting_loses_nothing(line: Line, has_measurement: Bool) {
+  spec refused = first_refusal(line, has_measurement)
+  claim if line.name.size >= kept_name_bytes { refused == :unknown }
+  claim if line.arguments.size >= kept_arguments { refused is some(:unknown | :malformed) }
+  claim if any at in 0..line.arguments.size { number(line, at) >= huge } {
+    refused is some(:unknown | :missing | :malformed | :range)
+  }
 }
 
 pub spec fn error_line(refusal: Refusal) -> Str {

@@ -36,3 +36,20 @@ test "a comment's first character, after any spaces, is #" {
 test "it doesn't matter where the chunks end" (input: List<u8>) {
   expect scan(input, 1) == scan(input)
 }
+
+// Random bytes seldom hold a CR LF or a number, so this input is made of pieces that matter.
+table Piece | text: Str {
+  space     | " "
+  line_feed | "\n"
+  carriage  | "\r"
+  both_ends | "\r\n"
+  word      | "ref"
+  number    | " 049"
+  digits    | "99999"
+}
+
+test "each line is passed on once and in order, as if it had come alone" (pieces: List<Piece>) {
+  input = pieces.map(piece => piece.text).join("")
+  alone = input.replace("\r\n", "\n").split('\n').map(text => scan(text)[0])
+  for chunk_size in [1, 2, 3, 1000] { expect scan(input, chunk_size) == alone }
+}
