@@ -4,9 +4,9 @@ import ./line_rules {
   error_line, first_refusal, is_command, is_ignored, is_query, is_stored, number, starts_with_digit,
 }
 import ./lines { Line }
-import ./measurements { apply_measurement }
+import ./measurements { apply_measurement, interpolate }
 import ./pitch { Note, Reference, beat_rates }
-import ./rounding { divide_rounded }
+import ./rounding { divide_rounded, is_rounded }
 import ./tuning { Settings, max_deviation }
 
 // A Decimal prints all of its places, and has no negative zero.
@@ -37,6 +37,21 @@ pub fn answer(edit settings: Settings, line: Line) -> Text {
   // Whatever the line is, a measurement stays until its own key is measured again.
   claim every pair in (old settings).measured {
     settings.measured.has(pair) or (is_command(line, "measure") and number(line, 0) == pair.key)
+  }
+
+  // A query is answered for the key that it names, from the settings at that moment.
+  spec key = number(line, 0)
+  claim if refused is none and is_command(line, "inharm") {
+    result == "{key} {interpolate(settings.measured, key)}\n"
+  }
+
+  claim if refused is none and is_command(line, "target") {
+    result == target_line(settings.tuning().note(key), settings.reference)
+  }
+
+  claim if refused is none and is_command(line, "beats") {
+    tuning = settings.tuning()
+    result == beats_line(tuning.note(key), tuning.note(key + 12), settings.reference)
   }
 
   if line.is_blank_or_comment() { return "" }
@@ -94,10 +109,17 @@ fn report(settings: Settings, query: Query) -> Text {
 
 fn target_line(note: Note, reference: Reference) -> Text {
   require -max_deviation <= note.deviation <= max_deviation
+  claim result.starts_with("{note.key} {note.b} {to_cents(Int(note.deviation))} ")
 
-  cents = Thousandths.units(divide_rounded(Int(note.deviation), 1000))
+  cents = to_cents(Int(note.deviation))
   hertz = Thousandths.units(nearest_int(note.partial_millihertz(1, reference)))
   "{note.key} {note.b} {cents} {hertz}\n"
+}
+
+fn to_cents(microcents: Int) -> Thousandths {
+  claim is_rounded(result.units, microcents, 1000)
+
+  Thousandths.units(divide_rounded(microcents, 1000))
 }
 
 fn beats_line(lower: Note, upper: Note, reference: Reference) -> Text {

@@ -4,6 +4,7 @@ import ./keyboard { Key }
 import ./measurements { Inharmonicity, Measurements, interpolate }
 import ./octaves { Weights, is_compromise, max_stretch, octave_stretch }
 import ./pitch { Note, Reference }
+import ./rounding { is_rounded }
 
 // Every array here has key k at index k - 1.
 
@@ -33,6 +34,12 @@ pub fn Settings.tuning(self) -> Tuning {
   claim every at in 0..88 { result.inharmonicities[at] == interpolate(@measured, at + 1) }
   claim result.deviations[@reference.key - 1] == 0
   claim every deviation in result.deviations { -max_deviation <= deviation <= max_deviation }
+
+  // The octave below the reference key is divided evenly.
+  claim every i in 0..=12 {
+    width = -result.deviations[@reference.key - 13]
+    is_rounded(-result.deviations[@reference.key - 1 - i], width * i, 12)
+  }
 
   // Each octave is stretched by the last row that starts at or below its lower key.
   claim every at in 0..76 {
@@ -71,5 +78,8 @@ spec fn row_in_force(rows: WeightsRows, at: Int) -> Weights? {
 }
 
 pub fn Tuning.note(self, key: Key) -> Note {
+  claim result.key == key
+  claim result.b == @inharmonicities[key - 1] and result.deviation == @deviations[key - 1]
+
   Note { key, b: @inharmonicities[key - 1], deviation: @deviations[key - 1] }
 }
