@@ -244,3 +244,18 @@ test "a last line with no LF is answered if the input ends, but not if it fails"
   expect run_on_chunks(["measure 49 100\ninh", "arm 1", none])
     == CommandResult { exit_code: 3, stdout: "ok\n", stderr: "io\n" }
 }
+
+test "answers that fill several batches are printed once each, in order" {
+  tables = 100
+  one_table = run_on_chunks(["measure 49 100\ntable\n"]).stdout.trim_prefix("ok\n")
+  expect tables * one_table.size > 2 * output_batch_bytes
+
+  var input = "measure 49 100\n", output = "ok\n"
+  for at in 0..tables {
+    key = at % 88 + 1
+    input.add("table\ninharm {key}\n")
+    output.add("{one_table}{key} 100\n")
+  }
+
+  expect run_on_chunks([input]) == CommandResult { stdout: output }
+}
