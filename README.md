@@ -48,14 +48,31 @@ together.
   evenly, and all 76 octaves have exactly their stretch (P4).
 - The tuning that's worked out from the settings gives each octave the stretch for its own two keys
   and the weights row in force there.
-- A refused line or a query leaves the settings as they were.
+- A line gets the first error word that applies, and is accepted if none does. A blank line or a
+  comment prints nothing.
+- The settings start as R2 says. An accepted `measure`, `weights` or `ref` prints `ok`, stores just
+  what was entered, and leaves every other setting alone. No other line changes anything.
+- `inharm`, `target` and `beats` answer for the key that they name, from the settings at that moment.
+  The B that's printed is R3's, and the cents are the key's deviation, rounded to a thousandth.
+- Every deviation is under 11 octaves, and so is small enough to print.
+- Each step of the scanner keeps a line's fields and numbers as its bytes spell them, and drops only
+  a CR that's just before the LF. What it cuts from a very long line can't change the answer.
+
+The claims on lines are stated against src/fields.stet and src/line_rules.stet, which write out the
+spec's words and limits again, apart from the code. The scanner's proofs cover one byte at a time,
+and the answers' one line at a time. The loops that join them are only tested.
 
 ## What's only tested
-- Reading lines, choosing the error word, storing the settings, and printing the answers.
+- That the input is divided at each LF, wherever its chunks end, and that each line's answer is
+  printed once and in order.
+- That `table` is the 88 `target` lines, and how a number with decimals is written out.
 - Hertz and beat rates. test/model.py compares whole sessions with a 50-digit model, to R8's bounds.
 - That the reference key prints exactly its pitch (P5), and that removing refused lines or swapping
   measurements changes no answer (P6), on generated sessions.
-- Exit codes, streams that fail, lines of 100 MB and a million lines of input.
+- Exit codes and streams that fail, including a read that fails after each byte of a short session.
+- Lines of 100 MB, and a million lines of input.
 
-That a deviation, a frequency or a rate fits in a 64-bit integer is checked each time one is printed.
-The limits keep them far smaller.
+## What's checked at run time
+That a frequency or a rate fits in a 64-bit integer is checked each time one is printed, since the
+prover can't follow a float's power of two. A test prints them at the highest pitch, B and deviation,
+where they're still millions of times smaller.
