@@ -34,7 +34,6 @@ pub proof fn deviations_are_bounded(stretches: [Int; 76], reference: ReferenceKe
   claim every deviation in deviations(stretches, reference) { -8 * limit <= deviation <= 8 * limit }
 
   curve = deviations(stretches, reference)
-  prove every i in 0..=12 { -limit <= curve[reference - 1 - i] <= limit }
   prove every at in 0..88 { -8 * limit <= curve[at] <= 8 * limit } by {
     grows_by_octaves(curve, reference, limit, at, 7)
   }

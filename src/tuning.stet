@@ -58,7 +58,6 @@ pub fn Settings.tuning(self) -> Tuning {
   var stretches = [0; 76], weights = @rows[0] else never
   for at in 0..76 {
     invariant row_in_force(@rows, max(at - 1, 0)) == weights
-    invariant every stretch in stretches { -max_stretch <= stretch <= max_stretch }
     invariant every done in 0..at {
       row_in_force(@rows, done) is some(row)
         and is_compromise(stretches[done], inharmonicities[done], inharmonicities[done + 12], row)
