@@ -124,6 +124,7 @@ fn to_cents(microcents: Int) -> Thousandths {
 
 fn beats_line(lower: Note, upper: Note, reference: Reference) -> Text {
   require upper.key == lower.key + 12
+  claim result.starts_with("{lower.key} ")
 
   var text = "{lower.key}"
   for rate in beat_rates(lower, upper, reference) {
