@@ -139,17 +139,8 @@ test "example: each kind of refusal" with scenarios {
 
 test "example: comments, blank lines, spaces and line ends" with scenarios {
   expect_output(
-    """
-      # my piano
-      
-        measure   49 100  
-      measure 49 x
-      measure 49 30001
-      inharm 49
-      Measure 49 5
-      inharm 88
-
-      """,
+    "# my piano\r\n\n  measure   49 100  \r\nmeasure 49 x\nmeasure 49 30001\ninharm 49\n"
+      + "Measure 49 5\ninharm 88",
     "ok\nerror malformed\nerror range\n49 100\nerror unknown\n88 100\n",
   )
 }
