@@ -37,6 +37,9 @@ together.
 | `deviations(stretches, reference_key)` | src/curve.stet |
 | `beat_rates(lower_note, upper_note, reference)` | src/pitch.stet |
 
+To use them in another Stet program, run `stet add DIR/src piano/tuning` there, where DIR is this
+folder. Then import a module, as in `import piano/tuning/curve`. test/library.sh calls all five that way.
+
 ## What's proved
 - A measurement is accepted exactly when it's within the limits. It replaces only that key's, and
   the list stays in order. A refusal leaves the list as it was (P1).

@@ -1,4 +1,6 @@
 // The stretch curve: how far each key lies from equal temperament.
+pub module
+
 import ./keyboard { ReferenceKey }
 import ./rounding { is_rounded }
 

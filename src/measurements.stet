@@ -1,4 +1,6 @@
 // The inharmonicity that was measured on some keys, and what follows from it for the others.
+pub module
+
 import ./keyboard { Key }
 import ./rounding { divide_rounded, is_rounded }
 

@@ -1,4 +1,6 @@
 // How far to stretch one octave.
+pub module
+
 import ./measurements { Inharmonicity }
 import ./rounding { divide_rounded, is_rounded }
 

@@ -1,4 +1,6 @@
 // Frequencies and beats (R7). Nothing else is computed in floating point.
+pub module
+
 import ./keyboard { Key, ReferenceKey }
 import ./measurements { Inharmonicity }
 import ./octaves { Partial, sharpness }
