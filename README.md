@@ -60,6 +60,9 @@ folder. Then import a module, as in `import piano/tuning/curve`. test/library.sh
 - Every deviation is under 11 octaves, and so is small enough to print.
 - Each step of the scanner keeps a line's fields and numbers as its bytes spell them, and drops only
   a CR that's just before the LF. What it cuts from a very long line can't change the answer.
+- The exit code is 3 exactly when a read or a write failed, and no answer is printed after that. It's
+  2 exactly when there's an argument, and then nothing is read or answered. It's 0 only once the
+  input has ended.
 
 The claims on lines are stated against src/fields.stet and src/line_rules.stet, which write out the
 spec's words and limits again, apart from the code. The scanner's proofs cover one byte at a time,
@@ -72,7 +75,8 @@ and the answers' one line at a time. The loops that join them are only tested.
 - Hertz and beat rates. test/model.py compares whole sessions with a 50-digit model, to R8's bounds.
 - That the reference key prints exactly its pitch (P5), and that removing refused lines or swapping
   measurements changes no answer (P6), on generated sessions.
-- Exit codes and streams that fail, including a read that fails after each byte of a short session.
+- The words `usage` and `io` on standard error, and that the lines before a failed read are answered.
+- That real streams which fail are noticed: a full disk, a closed pipe and a socket that's reset.
 - Lines of 100 MB, and a million lines of input.
 
 ## What's checked at run time

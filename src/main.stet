@@ -34,6 +34,21 @@ fn flush(edit output: Text) {
 
 // The list of ports is all that the program can reach.
 fn main() -> u8 uses Env.args, Stdin, Stdout, Stderr {
+  // Exit code 0 means that all the input was read, and that no answer was lost on the way out.
+  claim if result == 0 { last io.read_stdin_chunk returned none }
+  claim (result == 3) == (io.read_stdin_chunk failed _ or io.write_stdout failed _)
+
+  // Nothing is printed after a failure, so what was printed has no gap in it.
+  claim before io.write_stdout(_) {
+    not (io.read_stdin_chunk failed _ or io.write_stdout failed _)
+  }
+
+  // An argument is a mistake in usage, and then nothing is read or answered.
+  claim any Env.args() returned arguments { (result == 2) == (arguments.size > 0) }
+  claim if result == 2 {
+    io.read_stdin_chunk never called and io.write_stdout never called
+  }
+
   if not Env.args().is_empty() {
     io.print_error("usage")
     return 2

@@ -29,6 +29,9 @@ expect_run 'input that is not open for reading' '3||io'
 "$PROGRAM" < in > /dev/full 2> err || code=$?
 expect_run 'a full disk' '3||io'
 
+printf 'measure 49 100' | "$PROGRAM" > /dev/full 2> err || code=$?
+expect_run 'a full disk, for a last line with no LF' '3||io'
+
 { cat in; yes table | head -n 10000; } > tables
 { "$PROGRAM" < tables 2> err || echo $? > status; } | head -n 1 > out
 code=$(cat status)
