@@ -12,6 +12,15 @@ test "spaces separate fields, and nothing else does" {
   expect scan("a\t1 2\t3") == [line("a\t1", [none])]
 }
 
+test "any byte but a space or LF is part of its field" {
+  byte = u8(each(0..256))
+  if byte is ' ' | '\n' { return }
+
+  name = [byte, 'a', byte]
+  argument: Number? = if byte.is_digit() { (Int(byte) - 48) * 10 + 1 } else { none }
+  expect scan(concat([name, " ", [byte], "1"])) == [line(name, [argument])]
+}
+
 test "only a CR just before LF is dropped, even at the end of a chunk" {
   expect scan("a 1\r\nb 2\r\r\n\rc\nd 3\r", each(1..6))
     == [line("a", [1]), line("b", [none]), line("\rc"), line("d", [none])]
