@@ -49,6 +49,11 @@ fn main() -> u8 uses Env.args, Stdin, Stdout, Stderr {
     io.read_stdin_chunk never called and io.write_stdout never called
   }
 
+  // There's no other exit code, and no way to read or answer that these claims don't see.
+  claim result is 0 | 2 | 3
+  claim never uses Stdin except [io.read_stdin_chunk]
+  claim never uses Stdout except [io.write_stdout]
+
   if not Env.args().is_empty() {
     io.print_error("usage")
     return 2
