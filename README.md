@@ -55,8 +55,9 @@ folder. Then import a module, as in `import piano/tuning/curve`. test/library.sh
   comment prints nothing.
 - The settings start as R2 says. An accepted `measure`, `weights` or `ref` prints `ok`, stores just
   what was entered, and leaves every other setting alone. No other line changes anything.
-- `inharm`, `target` and `beats` answer for the key that they name, from the settings at that moment.
-  The B that's printed is R3's, and the cents are the key's deviation, rounded to a thousandth.
+- The answer to `inharm`, `target` or `beats` starts with the key that was named. The B that's printed
+  is R3's, and the cents are the key's deviation, rounded to a thousandth, both from the settings at
+  that moment. The rest of a `target` or `beats` line is only tested.
 - Every deviation is under 11 octaves, and so is small enough to print.
 - Each step of the scanner keeps a line's fields and numbers as its bytes spell them, and drops only
   a CR that's just before the LF. What it cuts from a very long line can't change the answer.
@@ -72,7 +73,8 @@ and the answers' one line at a time. The loops that join them are only tested.
 - That the input is divided at each LF, wherever its chunks end, and that each line's answer is
   printed once and in order.
 - That `table` is the 88 `target` lines, and how a number with decimals is written out.
-- Hertz and beat rates. test/model.py compares whole sessions with a 50-digit model, to R8's bounds.
+- Hertz and beat rates, including that they follow the reference that was set. test/model.py compares
+  whole sessions with a 50-digit model, to R8's bounds.
 - That the reference key prints exactly its pitch (P5), and that removing refused lines or swapping
   measurements changes no answer (P6), on generated sessions.
 - The words `usage` and `io` on standard error, and that the lines before a failed read are answered.
