@@ -5,6 +5,9 @@
   this one is kept, and a last line `inharm 49<CR>` with no LF is `error malformed`.
 - Should `weights` refuse keys 77 to 88? No octave starts there, so such a row never has an effect.
   The limits allow it, so it prints `ok`.
+- Should the library's `beat_rates` limit the deviations that it takes? SPEC.md gives no limit, so it
+  takes any. Past about 1,000 octaves a frequency overflows a float, and the rates are infinite or
+  NaN. It could refuse those instead. The driver's deviations stay under 11 octaves.
 
 ## Rules that must always hold
 1. My reference key sounds at exactly the pitch that I set, whatever else I change (P4, P5).
