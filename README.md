@@ -61,9 +61,9 @@ folder. Then import a module, as in `import piano/tuning/curve`. test/library.sh
 - Every deviation is under 11 octaves, and so is small enough to print.
 - Each step of the scanner keeps a line's fields and numbers as its bytes spell them, and drops only
   a CR that's just before the LF. What it cuts from a very long line can't change the answer.
-- The exit code is 3 exactly when a read or a write failed, and no answer is printed after that. It's
-  2 exactly when there's an argument, and then nothing is read or answered. Otherwise it's 0, and
-  the input was read to its end.
+- The exit code is 3 exactly when reading the input or writing an answer failed, and no answer is
+  printed after that. It's 2 exactly when there's an argument, and then nothing is read or answered.
+  Otherwise it's 0, and the input was read to its end.
 
 The claims on lines are stated against src/fields.stet and src/line_rules.stet, which write out the
 spec's words and limits again, apart from the code. The scanner's proofs cover one byte at a time,
