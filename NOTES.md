@@ -1,16 +1,11 @@
 # Notes
 
 ## Open questions about the spec
-- Should a CR at the very end of the input be dropped? SPEC.md drops only a CR "just before LF", so
-  this one is kept, and a last line `inharm 49<CR>` with no LF is `error malformed`.
-- Should `weights` refuse keys 77 to 88? No octave starts there, so such a row never has an effect.
-  The limits allow it, so it prints `ok`.
-- Should the library's `beat_rates` limit the deviations that it takes? SPEC.md gives no limit, so it
-  takes any. Past about 1,000 octaves a frequency overflows a float, and the rates are infinite or
-  NaN. It could refuse those instead. The driver's deviations stay under 11 octaves.
+None.
 
 ## Rules that must always hold
-1. My reference key sounds at exactly the pitch that I set, whatever else I change (P4, P5).
+1. My reference key's target is exactly the pitch that I set, whatever else I change (P4, P5). In a
+   pitch raise it's pulled past that target like any other key (R15).
 2. A measurement stays as I entered it until I replace it, and entering one loses no other (P1).
 3. A key that I didn't measure gets a value in line with the keys that I did, and never one beyond
    them (P2).
@@ -18,11 +13,23 @@
    the targets keep that stretch in all 76 octaves (P3, P4).
 5. The hertz and the beats that I read are the true ones, rounded, and a positive beat means a wide
    octave (R7, R8).
-6. A line that's refused changes nothing, and the order in which I measure keys doesn't matter (P6).
+6. A line that's refused changes nothing, and the order in which I measure keys, or enter their
+   readings, doesn't matter (P6).
+7. I'm never told to aim a key further from its target than its row's limit, nor on the side of the
+   target where its offset already puts it (P7).
+8. A pitch raise never moves my tuning: taking out every line of its six commands changes no other
+   answer (P8).
+9. A reading stays as I entered it until I replace it, forget it or start a new pass, and entering or
+   forgetting one loses no other (P9).
 
 ## Other rules that a user would notice
 - Only a space separates fields. A tab, a byte-order mark or any other byte is part of a field.
 - A `#` starts a comment only at the start of a line, so `table # all` is `error malformed`.
+- A CR at the very end of the input is kept, so a last line `inharm 49<CR>` with no LF is
+  `error malformed`.
+- `weights` accepts keys 77 to 88. No octave starts there, so such a row has no effect.
+- A row's limit holds for the pull itself. CENTS and HZ are rounded afterward, so they can lie up to
+  half of their last place beyond it: 20 cents above 440 Hz is 445.11255, which prints as 445.113.
 - A line is answered as soon as its LF arrives, so another program can hold a dialogue with this one.
 - If reading fails in the middle of a line, that line isn't answered.
 - An output pipe that was closed counts as output that fails: `io`, and exit code 3.
