@@ -37,6 +37,11 @@ together.
 | `deviations(stretches, reference_key)` | src/curve.stet |
 | `beat_rates(lower_note, upper_note, reference)` | src/pitch.stet |
 
+`beat_rates` takes any deviation. Its rates are finite while neither note is more than 992 octaves
+sharp (1,190,400,000,000 microcents), however flat they are. Past that, a partial overflows a float,
+at a point that depends on the key, B and the reference, and its rate is infinite or NaN. Once either
+note is 1,016 octaves sharp, no rate is finite. The driver's deviations stay under 11 octaves.
+
 To use them in another Stet program, run `stet add DIR/src piano/tuning` there, where DIR is this
 folder. Then import a module, as in `import piano/tuning/curve`. test/library.sh calls all five that way.
 
@@ -75,6 +80,7 @@ and the answers' one line at a time. The loops that join them are only tested.
 - That `table` is the 88 `target` lines, and how a number with decimals is written out.
 - Hertz and beat rates, including that they follow the reference that was set. test/model.py compares
   whole sessions with a 50-digit model, to R8's bounds.
+- Where the library's beat rates stop being finite.
 - That the reference key prints exactly its pitch (P5), and that removing refused lines or swapping
   measurements changes no answer (P6), on generated sessions.
 - The words `usage` and `io` on standard error, and that the lines before a failed read are answered.

@@ -41,3 +41,29 @@ test "an octave that's tuned to one type doesn't beat in it, and a wider one is 
     expect rates_at(stretch - 1, lower_b, upper_b)[index] < 0.0
   }
 }
+
+const octave: i128 = 1_200_000_000
+
+// Counts how many of an octave's four rates are finite.
+fn finite_rates(key: Key, b: Inharmonicity, deviations: (i128, i128), reference: Reference) -> Int {
+  lower = Note { key, b, deviation: deviations.0 }
+  upper = Note { key: key + 12, b, deviation: deviations.1 }
+  beat_rates(lower, upper, reference).count(rate => rate.is_finite())
+}
+
+// A frequency rises with the key, the pitch and B, so these are the first rates to overflow.
+test "beat rates are finite for any deviation up to 992 octaves, however flat" {
+  highest = Reference { key: 13, millihertz: 5_000_000 }
+  lower = each(i128.min_value(), 0, 992 * octave)
+  upper = each(i128.min_value(), 0, 992 * octave)
+  expect finite_rates(76, 30_000, (lower, upper), highest) == 4
+  expect finite_rates(76, 30_000, (993 * octave, upper), highest) < 4
+}
+
+// And these are the last.
+test "no beat rate is finite once either deviation reaches 1,016 octaves" {
+  lowest = Reference { key: 88, millihertz: 20_000 }
+  sharp = each(1016 * octave, i128.max_value())
+  expect finite_rates(1, 0, each((sharp, 0), (0, sharp), (sharp, sharp)), lowest) == 0
+  expect finite_rates(1, 0, (1015 * octave, 1015 * octave), lowest) > 0
+}
