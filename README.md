@@ -25,6 +25,16 @@ and 4:2, and narrow as 6:3 and 8:4.
 | `table` | Prints that for all 88 keys. |
 | `beats KEY` | Prints the key, and the four beat rates of the octave above it. |
 
+### Raising a flat piano
+A flat piano that's tuned straight to its targets sags again, so each key is first pulled past its
+target by a share of its error. None of these operations moves a target.
+
+| Operation | What it does |
+|-|-|
+| `reading KEY MHZ` | Records the pitch at which a key was found, in thousandths of a hertz. |
+| `forget KEY` | Removes that key's reading. |
+| `newpass` | Removes all readings. |
+
 ## The library
 These five functions are pure. `Settings.tuning`, in src/tuning.stet, shows how the middle three fit
 together.

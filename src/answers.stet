@@ -1,11 +1,13 @@
 // Carries out each line, and words its answer.
-import ./commands { Change, Query, Refusal }
+import ./commands { Change, Query, RaiseChange, Refusal }
 import ./line_rules {
-  error_line, first_refusal, is_command, is_ignored, is_query, is_stored, number, starts_with_digit,
+  error_line, first_refusal, is_command, is_ignored, is_query, is_raise_command, is_raise_stored,
+  is_stored, number, starts_with_digit,
 }
 import ./lines { Line }
 import ./measurements { apply_measurement, interpolate }
 import ./pitch { Note, Reference, beat_rates }
+import ./pitch_raise { PitchRaise }
 import ./rounding { divide_rounded, is_rounded }
 import ./tuning { Settings, max_deviation }
 
@@ -14,9 +16,9 @@ type Thousandths = Decimal(3)
 type Hundredths = Decimal(2)
 
 // Returns all that's printed for the line, with its line ends.
-pub fn answer(edit settings: Settings, line: Line) -> Text {
+pub fn answer(edit settings: Settings, edit raise: PitchRaise, line: Line) -> Text {
   // A line gets the first error word that applies, and is accepted if none does.
-  spec refused = first_refusal(line, (old settings).measured.size > 0)
+  spec refused = first_refusal(line, (old settings).measured.size > 0, (old raise).readings)
   claim if is_ignored(line) {
     result == ""
   } else if refused is some(refusal) {
@@ -28,15 +30,29 @@ pub fn answer(edit settings: Settings, line: Line) -> Text {
   }
 
   // An accepted change is stored as it was entered, and no other line changes anything.
-  claim if refused is none and not is_query(line) {
+  spec is_change = refused is none and not is_query(line)
+  claim if is_change and not is_raise_command(line) {
     is_stored(line, old settings, settings)
   } else {
     identical(settings, old settings)
   }
 
+  claim if is_change and is_raise_command(line) {
+    is_raise_stored(line, old raise, raise)
+  } else {
+    identical(raise, old raise)
+  }
+
   // Whatever the line is, a measurement stays until its own key is measured again.
   claim every pair in (old settings).measured {
     settings.measured.has(pair) or (is_command(line, "measure") and number(line, 0) == pair.key)
+  }
+
+  // Whatever the line is, a reading stays until a line names its key or starts a new pass (P9).
+  claim every at in 0..88 {
+    raise.readings[at] == (old raise).readings[at]
+      or is_command(line, "newpass")
+      or ((is_command(line, "reading") or is_command(line, "forget")) and number(line, 0) == at + 1)
   }
 
   // A query is answered for the key that it names, from the settings at that moment.
@@ -55,18 +71,32 @@ pub fn answer(edit settings: Settings, line: Line) -> Text {
   }
 
   if line.is_blank_or_comment() { return "" }
-  carry_out(edit settings, line) catch refusal { "error {refusal.name}\n" }
+  carry_out(edit settings, edit raise, line) catch refusal { "error {refusal.name}\n" }
 }
 
-fn carry_out(edit settings: Settings, line: Line) -> Text {
-  spec refused = first_refusal(line, (old settings).measured.size > 0)
+fn carry_out(edit settings: Settings, edit raise: PitchRaise, line: Line) -> Text {
+  spec refused = first_refusal(line, (old settings).measured.size > 0, (old raise).readings)
   claim succeeds == (refused is none)
   claim if fails refusal { refused == refusal }
-  claim if succeeds and not is_query(line) { is_stored(line, old settings, settings) }
+  claim if succeeds and not is_query(line) {
+    if is_raise_command(line) {
+      is_raise_stored(line, old raise, raise)
+    } else {
+      is_stored(line, old settings, settings)
+    }
+  }
 
   // Neither a refused line nor a query changes anything.
-  claim if fails { identical(settings, old settings) }
-  claim if commands.parse(line) returns :query(_) { identical(settings, old settings) }
+  claim if fails or is_query(line) {
+    identical(settings, old settings) and identical(raise, old raise)
+  }
+
+  // A pitch raise never changes the settings, and nothing else changes a pitch raise.
+  claim if is_raise_command(line) {
+    identical(settings, old settings)
+  } else {
+    identical(raise, old raise)
+  }
 
   match commands.parse(line) {
     :change(change) => {
@@ -74,6 +104,10 @@ fn carry_out(edit settings: Settings, line: Line) -> Text {
       "ok\n"
     }
     :query(query) => report(settings, query)
+    :raise_change(change) => {
+      apply_to_raise(edit raise, change)
+      "ok\n"
+    }
   }
 }
 
@@ -86,6 +120,17 @@ fn apply(edit settings: Settings, change: Change) {
     }
     :weights(key, weights) => settings.rows[key - 1] = weights
     :reference(reference) => settings.reference = reference
+  }
+}
+
+fn apply_to_raise(edit raise: PitchRaise, change: RaiseChange) {
+  match change {
+    :reading(key, reading) => raise.readings[key - 1] = reading
+    :forget(key) => {
+      if raise.readings[key - 1] is none { fail Refusal.unread }
+      raise.readings[key - 1] = none
+    }
+    :new_pass => raise.readings = [none; 88]
   }
 }
 

@@ -3,9 +3,9 @@ import ./measurements { Measurement }
 
 // Answers the lines from a fresh start, and returns the last answer.
 fn last_answer(script: Str) -> Text {
-  var settings = Settings.new(), scanner = Scanner.new()
-  scanner.feed(script, line => { _ = answer(edit settings, line) })
-  answer(edit settings, scanner.finish())
+  var settings = Settings.new(), raise = PitchRaise.new(), scanner = Scanner.new()
+  scanner.feed(script, line => { _ = answer(edit settings, edit raise, line) })
+  answer(edit settings, edit raise, scanner.finish())
 }
 
 test "a query needs a measurement, and a refused one doesn't count" {
@@ -42,6 +42,16 @@ test "half a thousandth of a cent goes away from zero" {
 test "half a millihertz rounds up" {
   expect last_answer("measure 49 0\nref 49 440001\ntarget 37") == "37 0 0.000 220.001\n"
 }
+
+test "only a key that has a reading can be forgotten, and that needs no measurement" {
+  setup = "reading 49 430000\nreading 50 455000\n"
+  expect last_answer("{setup}forget 49") == "ok\n"
+  expect last_answer("{setup}forget 49\nforget 50") == "ok\n"
+  expect last_answer("{setup}forget 48") == "error unread\n"
+  expect last_answer("{setup}{each("forget 49", "newpass")}\nforget 49") == "error unread\n"
+}
+
+test "a new pass needs no reading" { expect last_answer("newpass") == "ok\n" }
 
 // The prover can't follow `exp2`. But a frequency rises with the key, the pitch, B and the
 // deviation, so these are the largest numbers that `nearest_int` can get.
@@ -97,9 +107,12 @@ fn Step.line(self) -> Text {
 
 // Returns one answer for each step.
 fn answer_all(steps: [Step]) -> List<Text> {
-  var settings = Settings.new(), scanner = Scanner.new(), answers = List<Text>()
+  var settings = Settings.new()
+  var raise = PitchRaise.new()
+  var scanner = Scanner.new()
+  var answers = List<Text>()
   for step in steps {
-    scanner.feed("{step.line()}\n", line => answers.push(answer(edit settings, line)))
+    scanner.feed("{step.line()}\n", line => answers.push(answer(edit settings, edit raise, line)))
   }
 
   answers

@@ -3,15 +3,18 @@ import ./keyboard { Key, OctaveKey, ReferenceKey }
 import ./lines { Line }
 import ./octaves { Weight, Weights }
 import ./pitch { Reference, ReferencePitch }
+import ./pitch_raise { Reading }
 
 // Each name is the word that's printed after `error`. They're in the order in which they apply.
-pub type Refusal = unknown | missing | malformed | range | zero | unmeasured
+pub type Refusal = unknown | missing | malformed | range | zero | unmeasured | unread
 
-pub type Command = change(Change) | query(Query)
+pub type Command = change(Change) | query(Query) | raise_change(RaiseChange)
 
 // A measurement's limits are left to `apply_measurement`.
 pub type Change = measure(key: Int, b: Int) | weights(Key, Weights) | reference(Reference)
 pub type Query = inharm(Key) | target(Key) | all_targets | beats(OctaveKey)
+
+pub type RaiseChange = reading(Key, Reading) | forget(Key) | new_pass
 
 table Verb    | word: Str | argument_count: Int {
   measure     | "measure" | 2
@@ -21,6 +24,9 @@ table Verb    | word: Str | argument_count: Int {
   target      | "target"  | 1
   all_targets | "table"   | 0
   beats       | "beats"   | 1
+  reading     | "reading" | 2
+  forget      | "forget"  | 1
+  new_pass    | "newpass" | 0
 }
 
 pub fn parse(line: Line) -> Command {
@@ -39,6 +45,9 @@ pub fn parse(line: Line) -> Command {
     :target => :query(:target(to_key(numbers[0])))
     :all_targets => :query(:all_targets)
     :beats => :query(:beats(OctaveKey.of(numbers[0]) else fail Refusal.range))
+    :reading => :raise_change(:reading(to_key(numbers[0]), to_pitch(numbers[1])))
+    :forget => :raise_change(:forget(to_key(numbers[0])))
+    :new_pass => :raise_change(:new_pass)
   }
 }
 
@@ -53,8 +62,9 @@ fn to_weights(numbers: [Int]) -> Weights {
 }
 
 fn to_reference(key: Int, millihertz: Int) -> Reference {
-  Reference {
-    key: ReferenceKey.of(key) else fail Refusal.range,
-    millihertz: ReferencePitch.of(millihertz) else fail Refusal.range,
-  }
+  Reference { key: ReferenceKey.of(key) else fail Refusal.range, millihertz: to_pitch(millihertz) }
+}
+
+fn to_pitch(millihertz: Int) -> ReferencePitch {
+  ReferencePitch.of(millihertz) else fail Refusal.range
 }

@@ -21,7 +21,14 @@ test "each command, at the ends of its limits" {
   expect parse_text("beats 76") == :query(:beats(76))
 }
 
-test "a command is one of the seven words exactly" {
+test "each command of a pitch raise, at the ends of its limits" {
+  expect parse_text("reading 1 20000") == :raise_change(:reading(1, 20_000))
+  expect parse_text("reading 88 5000000") == :raise_change(:reading(88, 5_000_000))
+  expect parse_text("forget 88") == :raise_change(:forget(88))
+  expect parse_text("newpass") == :raise_change(:new_pass)
+}
+
+test "a command is one of the spec's words exactly" {
   expect parse_text(
     each("tune x", "Table", "tab", "measures 1 1", "reference 49 440000", "1")
   ) fails Refusal.unknown
@@ -46,6 +53,10 @@ test "a number just past its limits is out of range" {
   expect parse_text(
     each("ref 12 440000", "ref 89 440000", "ref 49 19999", "ref 49 5000001")
   ) fails Refusal.range
+  expect parse_text(
+    each("reading 0 430000", "reading 89 430000", "reading 49 19999", "reading 49 5000001")
+  ) fails Refusal.range
+  expect parse_text(each("forget 0", "forget 89")) fails Refusal.range
 }
 
 test "weights are checked for range before they're checked for zero" {

@@ -5,6 +5,7 @@
 import ./commands { Refusal }
 import ./lines { Line, huge, kept_arguments, kept_name_bytes }
 import ./measurements { Measurements }
+import ./pitch_raise { PitchRaise, Readings }
 import ./tuning { Settings, WeightsRows }
 
 pub spec fn is_ignored(line: Line) -> Bool { line.name.size == 0 or line.name[0] == '#' }
@@ -18,13 +19,17 @@ pub spec fn is_query(line: Line) -> Bool {
     or is_command(line, "beats")
 }
 
+pub spec fn is_raise_command(line: Line) -> Bool {
+  is_command(line, "reading") or is_command(line, "forget") or is_command(line, "newpass")
+}
+
 // The number in an argument. One that's absent or isn't a number gives -1, which no limit allows.
 pub spec fn number(line: Line, at: Int) -> Int {
   if 0 <= at < line.arguments.size and line.arguments[at] is some(value) { value } else { -1 }
 }
 
 // The first of the failures that applies, or none if the line has to be accepted.
-pub spec fn first_refusal(line: Line, has_measurement: Bool) -> Refusal? {
+pub spec fn first_refusal(line: Line, has_measurement: Bool, readings: Readings) -> Refusal? {
   wanted = arguments_wanted(line) else return :unknown
   if line.arguments.size < wanted { return :missing }
   if line.arguments.size > wanted or any argument in line.arguments { argument is none } {
@@ -34,19 +39,25 @@ pub spec fn first_refusal(line: Line, has_measurement: Bool) -> Refusal? {
   if not is_within_limits(line) { return :range }
   if is_command(line, "weights") and every at in 1..=4 { number(line, at) == 0 } { return :zero }
   if is_query(line) and not has_measurement { return :unmeasured }
+  if is_command(line, "forget") and not is_read(readings, number(line, 0)) { return :unread }
   none
 }
 
+spec fn is_read(readings: Readings, key: Int) -> Bool {
+  1 <= key <= 88 and readings[key - 1] is not none
+}
+
 spec fn arguments_wanted(line: Line) -> Int? {
-  if is_command(line, "table") { return 0 }
-  if is_query(line) { return 1 }
+  if is_command(line, "table") or is_command(line, "newpass") { return 0 }
+  if is_query(line) or is_command(line, "forget") { return 1 }
   if is_command(line, "measure") or is_command(line, "ref") { return 2 }
+  if is_command(line, "reading") { return 2 }
   if is_command(line, "weights") { return 5 }
   none
 }
 
 spec fn is_within_limits(line: Line) -> Bool {
-  if is_command(line, "table") { return true }
+  if arguments_wanted(line) == 0 { return true }
 
   key = number(line, 0)
   if is_command(line, "measure") { return 1 <= key <= 88 and 0 <= number(line, 1) <= 30_000 }
@@ -58,13 +69,17 @@ spec fn is_within_limits(line: Line) -> Bool {
     return 13 <= key <= 88 and 20_000 <= number(line, 1) <= 5_000_000
   }
 
+  if is_command(line, "reading") {
+    return 1 <= key <= 88 and 20_000 <= number(line, 1) <= 5_000_000
+  }
+
   if is_command(line, "beats") { return 1 <= key <= 76 }
   1 <= key <= 88
 }
 
 // A line that reaches one of the scanner's bounds is refused as it would be whole.
-pub proof fn cutting_loses_nothing(line: Line, has_measurement: Bool) {
-  spec refused = first_refusal(line, has_measurement)
+pub proof fn cutting_loses_nothing(line: Line, has_measurement: Bool, readings: Readings) {
+  spec refused = first_refusal(line, has_measurement, readings)
   claim if line.name.size >= kept_name_bytes { refused == :unknown }
   claim if line.arguments.size >= kept_arguments { refused is some(:unknown | :malformed) }
   claim if any at in 0..line.arguments.size { number(line, at) >= huge } {
@@ -80,6 +95,7 @@ pub spec fn error_line(refusal: Refusal) -> Str {
     :range => "error range\n"
     :zero => "error zero\n"
     :unmeasured => "error unmeasured\n"
+    :unread => "error unread\n"
   }
 }
 
@@ -122,6 +138,21 @@ spec fn is_row_stored(line: Line, before: WeightsRows, after: WeightsRows) -> Bo
       after[at] is some(row) and every m in 1..=4 { row[m - 1] == number(line, m) }
     } else {
       after[at] == before[at]
+    }
+  }
+}
+
+// Says that the pitch raise holds what one of its accepted changes entered, and is otherwise as it
+// was.
+pub spec fn is_raise_stored(line: Line, before: PitchRaise, after: PitchRaise) -> Bool {
+  every at in 0..88 {
+    is_named = at + 1 == number(line, 0)
+    if is_command(line, "reading") and is_named {
+      after.readings[at] is some(reading) and reading == number(line, 1)
+    } else if is_command(line, "newpass") or (is_command(line, "forget") and is_named) {
+      after.readings[at] is none
+    } else {
+      after.readings[at] == before.readings[at]
     }
   }
 }

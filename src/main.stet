@@ -5,6 +5,7 @@ import io
 import system { Env }
 import ./answers { answer }
 import ./lines { Scanner }
+import ./pitch_raise { PitchRaise }
 import ./tuning { Settings }
 
 // Answers are gathered so that they take few writes, but only up to about this size, since one
@@ -12,10 +13,10 @@ import ./tuning { Settings }
 const output_batch_bytes = 65_536
 
 fn answer_input() {
-  var settings = Settings.new(), scanner = Scanner.new(), output = ""
+  var settings = Settings.new(), raise = PitchRaise.new(), scanner = Scanner.new(), output = ""
   while io.read_stdin_chunk() is some(chunk) {
     scanner.feed(chunk, line => {
-      output.add(answer(edit settings, line))
+      output.add(answer(edit settings, edit raise, line))
       if output.size >= output_batch_bytes { flush(edit output) }
     })
 
@@ -23,7 +24,7 @@ fn answer_input() {
     flush(edit output)
   }
 
-  output.add(answer(edit settings, scanner.finish()))
+  output.add(answer(edit settings, edit raise, scanner.finish()))
   flush(edit output)
 }
 

@@ -21,6 +21,9 @@ LIMITS = {
     "target": [KEY],
     "table": [],
     "beats": [(1, 76)],
+    "reading": [KEY, (20000, 5000000)],
+    "forget": [KEY],
+    "newpass": [],
 }
 
 
@@ -46,6 +49,7 @@ class Piano:
     def __init__(self):
         self.measured, self.rows = {}, {1: [1, 1, 1, 0]}
         self.reference, self.millihertz = 49, 440000
+        self.readings = {}
 
     def b(self, k):
         p = max((key for key in self.measured if key <= k), default=min(self.measured))
@@ -95,6 +99,8 @@ class Piano:
             return "zero"
         if name in ("inharm", "target", "table", "beats") and not self.measured:
             return "unmeasured"
+        if name == "forget" and int(fields[0]) not in self.readings:
+            return "unread"
         return None
 
     def answer(self, line):
@@ -107,6 +113,9 @@ class Piano:
             return [[exactly("error"), exactly(word)]]
         if name == "table":
             return [self.target(k) for k in range(1, 89)]
+        if name == "newpass":
+            self.readings = {}
+            return [[exactly("ok")]]
 
         key, *values = map(int, fields)
         if name == "inharm":
@@ -119,6 +128,10 @@ class Piano:
             self.measured[key] = values[0]
         elif name == "weights":
             self.rows[key] = values
+        elif name == "reading":
+            self.readings[key] = values[0]
+        elif name == "forget":
+            del self.readings[key]
         else:
             self.reference, self.millihertz = key, values[0]
         return [[exactly("ok")]]
@@ -139,7 +152,7 @@ def check(session):
 
 
 def random_line(rng):
-    name = rng.choices(list(LIMITS), weights=[20, 10, 6, 6, 12, 1, 12])[0]
+    name = rng.choices(list(LIMITS), weights=[20, 10, 6, 6, 12, 1, 12, 14, 6, 1])[0]
     words = [name]
     for low, high in LIMITS[name]:
         small = rng.randint(low, low + (high - low) // 20)
@@ -160,7 +173,7 @@ def main():
             check(f"ref {reference}\nmeasure {measured}\nweights 1 0 0 0 100\n{every_query}")
 
     rng = random.Random(440)
-    for _ in range(150):
+    for _ in range(200):
         lines = [random_line(rng) + rng.choice(["\n", "\r\n"]) for _ in range(rng.randint(1, 200))]
         check("".join(lines) + random_line(rng) + rng.choice(["", "\r"]))
 
