@@ -34,6 +34,7 @@ target by a share of its error. None of these operations moves a target.
 | `reading KEY MHZ` | Records the pitch at which a key was found, in thousandths of a hertz. |
 | `forget KEY` | Removes that key's reading. |
 | `newpass` | Removes all readings. |
+| `overpull KEY PERCENT LIMIT` | Sets that share, and its limit in cents, from KEY up to the next row. At start it's `25 20`. |
 
 ## The library
 These five functions are pure. `Settings.tuning`, in src/tuning.stet, shows how the middle three fit

@@ -131,6 +131,7 @@ fn apply_to_raise(edit raise: PitchRaise, change: RaiseChange) {
       raise.readings[key - 1] = none
     }
     :new_pass => raise.readings = [none; 88]
+    :overpull(key, row) => raise.rows[key - 1] = row
   }
 }
 

@@ -3,7 +3,7 @@ import ./keyboard { Key, OctaveKey, ReferenceKey }
 import ./lines { Line }
 import ./octaves { Weight, Weights }
 import ./pitch { Reference, ReferencePitch }
-import ./pitch_raise { Reading }
+import ./pitch_raise { LimitCents, Overpull, Percent, Reading }
 
 // Each name is the word that's printed after `error`. They're in the order in which they apply.
 pub type Refusal = unknown | missing | malformed | range | zero | unmeasured | unread
@@ -14,19 +14,20 @@ pub type Command = change(Change) | query(Query) | raise_change(RaiseChange)
 pub type Change = measure(key: Int, b: Int) | weights(Key, Weights) | reference(Reference)
 pub type Query = inharm(Key) | target(Key) | all_targets | beats(OctaveKey)
 
-pub type RaiseChange = reading(Key, Reading) | forget(Key) | new_pass
+pub type RaiseChange = reading(Key, Reading) | forget(Key) | new_pass | overpull(Key, Overpull)
 
-table Verb    | word: Str | argument_count: Int {
-  measure     | "measure" | 2
-  weights     | "weights" | 5
-  reference   | "ref"     | 2
-  inharm      | "inharm"  | 1
-  target      | "target"  | 1
-  all_targets | "table"   | 0
-  beats       | "beats"   | 1
-  reading     | "reading" | 2
-  forget      | "forget"  | 1
-  new_pass    | "newpass" | 0
+table Verb    | word: Str  | argument_count: Int {
+  measure     | "measure"  | 2
+  weights     | "weights"  | 5
+  reference   | "ref"      | 2
+  inharm      | "inharm"   | 1
+  target      | "target"   | 1
+  all_targets | "table"    | 0
+  beats       | "beats"    | 1
+  reading     | "reading"  | 2
+  forget      | "forget"   | 1
+  new_pass    | "newpass"  | 0
+  overpull    | "overpull" | 3
 }
 
 pub fn parse(line: Line) -> Command {
@@ -48,6 +49,7 @@ pub fn parse(line: Line) -> Command {
     :reading => :raise_change(:reading(to_key(numbers[0]), to_pitch(numbers[1])))
     :forget => :raise_change(:forget(to_key(numbers[0])))
     :new_pass => :raise_change(:new_pass)
+    :overpull => :raise_change(:overpull(to_key(numbers[0]), to_overpull(numbers[1], numbers[2])))
   }
 }
 
@@ -67,4 +69,11 @@ fn to_reference(key: Int, millihertz: Int) -> Reference {
 
 fn to_pitch(millihertz: Int) -> ReferencePitch {
   ReferencePitch.of(millihertz) else fail Refusal.range
+}
+
+fn to_overpull(percent: Int, limit_cents: Int) -> Overpull {
+  Overpull {
+    percent: Percent.of(percent) else fail Refusal.range,
+    limit_cents: LimitCents.of(limit_cents) else fail Refusal.range,
+  }
 }

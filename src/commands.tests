@@ -26,12 +26,20 @@ test "each command of a pitch raise, at the ends of its limits" {
   expect parse_text("reading 88 5000000") == :raise_change(:reading(88, 5_000_000))
   expect parse_text("forget 88") == :raise_change(:forget(88))
   expect parse_text("newpass") == :raise_change(:new_pass)
+  expect parse_text("overpull 1 0 100")
+    == :raise_change(:overpull(1, Overpull { percent: 0, limit_cents: 100 }))
+  expect parse_text("overpull 88 50 0")
+    == :raise_change(:overpull(88, Overpull { percent: 50, limit_cents: 0 }))
 }
 
 test "a command is one of the spec's words exactly" {
   expect parse_text(
     each("tune x", "Table", "tab", "measures 1 1", "reference 49 440000", "1")
   ) fails Refusal.unknown
+}
+
+test "a word that only starts with the longest command is unknown" {
+  expect parse_text(each("overpulls 1 25 20", "overpulling 1 25 20")) fails Refusal.unknown
 }
 
 test "too few fields is reported before one that isn't a number" {
@@ -57,6 +65,9 @@ test "a number just past its limits is out of range" {
     each("reading 0 430000", "reading 89 430000", "reading 49 19999", "reading 49 5000001")
   ) fails Refusal.range
   expect parse_text(each("forget 0", "forget 89")) fails Refusal.range
+  expect parse_text(
+    each("overpull 0 25 20", "overpull 89 25 20", "overpull 1 51 20", "overpull 1 25 101")
+  ) fails Refusal.range
 }
 
 test "weights are checked for range before they're checked for zero" {

@@ -5,7 +5,7 @@
 import ./commands { Refusal }
 import ./lines { Line, huge, kept_arguments, kept_name_bytes }
 import ./measurements { Measurements }
-import ./pitch_raise { PitchRaise, Readings }
+import ./pitch_raise { OverpullRows, PitchRaise, Readings }
 import ./tuning { Settings, WeightsRows }
 
 pub spec fn is_ignored(line: Line) -> Bool { line.name.size == 0 or line.name[0] == '#' }
@@ -20,7 +20,10 @@ pub spec fn is_query(line: Line) -> Bool {
 }
 
 pub spec fn is_raise_command(line: Line) -> Bool {
-  is_command(line, "reading") or is_command(line, "forget") or is_command(line, "newpass")
+  is_command(line, "reading")
+    or is_command(line, "forget")
+    or is_command(line, "newpass")
+    or is_command(line, "overpull")
 }
 
 // The number in an argument. One that's absent or isn't a number gives -1, which no limit allows.
@@ -52,6 +55,7 @@ spec fn arguments_wanted(line: Line) -> Int? {
   if is_query(line) or is_command(line, "forget") { return 1 }
   if is_command(line, "measure") or is_command(line, "ref") { return 2 }
   if is_command(line, "reading") { return 2 }
+  if is_command(line, "overpull") { return 3 }
   if is_command(line, "weights") { return 5 }
   none
 }
@@ -71,6 +75,10 @@ spec fn is_within_limits(line: Line) -> Bool {
 
   if is_command(line, "reading") {
     return 1 <= key <= 88 and 20_000 <= number(line, 1) <= 5_000_000
+  }
+
+  if is_command(line, "overpull") {
+    return 1 <= key <= 88 and 0 <= number(line, 1) <= 50 and 0 <= number(line, 2) <= 100
   }
 
   if is_command(line, "beats") { return 1 <= key <= 76 }
@@ -145,14 +153,34 @@ spec fn is_row_stored(line: Line, before: WeightsRows, after: WeightsRows) -> Bo
 // Says that the pitch raise holds what one of its accepted changes entered, and is otherwise as it
 // was.
 pub spec fn is_raise_stored(line: Line, before: PitchRaise, after: PitchRaise) -> Bool {
+  if is_command(line, "overpull") {
+    is_overpull_stored(line, before.rows, after.rows) and after.readings == before.readings
+  } else {
+    are_readings_stored(line, before.readings, after.readings) and after.rows == before.rows
+  }
+}
+
+spec fn is_overpull_stored(line: Line, before: OverpullRows, after: OverpullRows) -> Bool {
+  every at in 0..88 {
+    if at + 1 == number(line, 0) {
+      after[at] is some(row)
+        and row.percent == number(line, 1)
+        and row.limit_cents == number(line, 2)
+    } else {
+      after[at] == before[at]
+    }
+  }
+}
+
+spec fn are_readings_stored(line: Line, before: Readings, after: Readings) -> Bool {
   every at in 0..88 {
     is_named = at + 1 == number(line, 0)
     if is_command(line, "reading") and is_named {
-      after.readings[at] is some(reading) and reading == number(line, 1)
+      after[at] is some(reading) and reading == number(line, 1)
     } else if is_command(line, "newpass") or (is_command(line, "forget") and is_named) {
-      after.readings[at] is none
+      after[at] is none
     } else {
-      after.readings[at] == before.readings[at]
+      after[at] == before[at]
     }
   }
 }

@@ -5,7 +5,7 @@
 // be whole.
 import ./fields { ends_in_field, fields, value_of, without_final_return }
 
-pub const kept_name_bytes = 8
+pub const kept_name_bytes = 9
 pub const kept_arguments = 6
 pub const huge = 1_000_000_000
 

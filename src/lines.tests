@@ -34,7 +34,7 @@ test "a number is ASCII digits, however many" {
 
 test "a long line is cut short" {
   expect scan("measurements 1 2 3 4 5 6 7 x\nb 1")
-    == [line("measurem", [1, 2, 3, 4, 5, 6]), line("b", [1])]
+    == [line("measureme", [1, 2, 3, 4, 5, 6]), line("b", [1])]
 }
 
 test "a comment's first character, after any spaces, is #" {

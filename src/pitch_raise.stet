@@ -1,4 +1,4 @@
-// The pitches at which a flat piano's keys were found.
+// The pitches at which a flat piano's keys were found, and how far to pull each past its target.
 //
 // This is kept apart from the settings, so that nothing which works out the tuning can see it (P8).
 import ./pitch { ReferencePitch }
@@ -9,11 +9,24 @@ import ./pitch { ReferencePitch }
 pub type Reading = ReferencePitch
 pub type Readings = [Reading?; 88]
 
-pub data PitchRaise { readings: Readings }
+pub type Percent = Int where 0 <= it <= 50
+pub type LimitCents = Int where 0 <= it <= 100
+
+// A key is pulled past its target by this share of its offset, but never by more than the limit.
+pub data Overpull { percent: Percent, limit_cents: LimitCents }
+
+// The overpull row that starts at each key, if any. One always starts at key 1.
+pub type OverpullRows = [Overpull?; 88] where it[0] is not none
+
+pub data PitchRaise { readings: Readings, rows: OverpullRows }
 
 // A pitch raise at start (R2).
 pub fn PitchRaise.new() -> PitchRaise {
   claim every reading in result.readings { reading is none }
+  claim result.rows[0] == Overpull { percent: 25, limit_cents: 20 }
+  claim every at in 1..88 { result.rows[at] is none }
 
-  PitchRaise { readings: [none; 88] }
+  var rows: [Overpull?; 88] = [none; 88]
+  rows[0] = Overpull { percent: 25, limit_cents: 20 }
+  PitchRaise { readings: [none; 88], rows }
 }

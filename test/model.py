@@ -24,6 +24,7 @@ LIMITS = {
     "reading": [KEY, (20000, 5000000)],
     "forget": [KEY],
     "newpass": [],
+    "overpull": [KEY, (0, 50), (0, 100)],
 }
 
 
@@ -49,7 +50,7 @@ class Piano:
     def __init__(self):
         self.measured, self.rows = {}, {1: [1, 1, 1, 0]}
         self.reference, self.millihertz = 49, 440000
-        self.readings = {}
+        self.readings, self.overpulls = {}, {1: [25, 20]}
 
     def b(self, k):
         p = max((key for key in self.measured if key <= k), default=min(self.measured))
@@ -132,6 +133,8 @@ class Piano:
             self.readings[key] = values[0]
         elif name == "forget":
             del self.readings[key]
+        elif name == "overpull":
+            self.overpulls[key] = values
         else:
             self.reference, self.millihertz = key, values[0]
         return [[exactly("ok")]]
@@ -152,7 +155,7 @@ def check(session):
 
 
 def random_line(rng):
-    name = rng.choices(list(LIMITS), weights=[20, 10, 6, 6, 12, 1, 12, 14, 6, 1])[0]
+    name = rng.choices(list(LIMITS), weights=[20, 10, 6, 6, 12, 1, 12, 14, 6, 1, 8])[0]
     words = [name]
     for low, high in LIMITS[name]:
         small = rng.randint(low, low + (high - low) // 20)
