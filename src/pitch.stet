@@ -1,4 +1,4 @@
-// Frequencies and beats (R7). Nothing else is computed in floating point.
+// Frequencies, beats and intervals (R7, R9). Nothing else is computed in floating point.
 pub module
 
 import ./keyboard { Key, ReferenceKey }
@@ -34,4 +34,16 @@ pub fn beat_rates(lower: Note, upper: Note, reference: Reference) -> [F64; 4] {
   }
 
   rates
+}
+
+// The highest pitch that can be entered is 250 times the lowest, which is under eight octaves.
+internal const max_interval = 8 * 1_200_000_000
+
+// Returns how far a pitch lies above the reference pitch, to the nearest microcent.
+internal fn microcents_above(millihertz: ReferencePitch, reference: Reference) -> Int {
+  claim -max_interval <= result <= max_interval
+
+  octaves = (F64(millihertz) / F64(reference.millihertz)).log2()
+  (octaves * microcents_per_octave).round().to_int(-max_interval, max_interval)
+    else panic("the limits keep any two pitches within eight octaves")
 }

@@ -67,3 +67,25 @@ test "no beat rate is finite once either deviation reaches 1,016 octaves" {
   expect finite_rates(1, 0, each((sharp, 0), (0, sharp), (sharp, sharp)), lowest) == 0
   expect finite_rates(1, 0, (1015 * octave, 1015 * octave), lowest) > 0
 }
+
+fn interval(from: ReferencePitch, to: ReferencePitch) -> Int {
+  microcents_above(to, Reference { key: 49, millihertz: from })
+}
+
+// The expected values were worked out to 50 digits.
+test interval {
+  440_000, 440_000  => 0
+  440_000, 220_000  => -1_200_000_000
+  440_000, 440_001  => 3935
+  20_000, 5_000_000 => 9_558_941_142
+  5_000_000, 20_000 => -9_558_941_142
+}
+
+test "an interval that's only just over 0.001 microcent from a tie is rounded the right way" {
+  expect interval(20_000, 4_993_597) == 9_556_722_703   // .50135
+  expect interval(20_000, 4_997_532) == 9_558_086_393   // .49870
+  expect interval(440_000, 425_848) == -56_597_940      // .50118
+  expect interval(440_000, 426_938) == -52_172_336      // .49853
+  expect interval(5_000_000, 21_911) == -9_400_954_747  // .50104
+  expect interval(5_000_000, 22_364) == -9_365_527_241  // .49873
+}

@@ -1,0 +1,89 @@
+// How far each key lies from its target, in microcents. Flat is negative.
+import ./keyboard { Key }
+import ./pitch { Reference, max_interval, microcents_above }
+import ./pitch_raise { Readings }
+import ./rounding { divide_rounded, is_rounded }
+import ./tuning { Tuning, max_deviation }
+
+const semitone = 100_000_000
+
+// From the reference pitch, it's at most `max_interval` to a reading, and the rest to a target.
+const max_offset = max_interval + 87 * semitone + max_deviation
+
+pub type Offset = Int where -max_offset <= it <= max_offset
+
+// The offset of each key that has a reading. Key k is at index k - 1.
+pub type ReadOffsets = [Offset?; 88]
+
+// Compares each reading with its key's target (R9).
+//
+// A target is a whole number of microcents from the reference pitch. So only the interval from that
+// pitch to the reading is rounded, and the rest is exact.
+pub fn read_offsets(readings: Readings, tuning: Tuning, reference: Reference) -> ReadOffsets {
+  require every deviation in tuning.deviations { -max_deviation <= deviation <= max_deviation }
+  claim every at in 0..88 {
+    if readings[at] is some(reading) {
+      target = (at + 1 - reference.key) * 100_000_000 + tuning.deviations[at]
+      result[at] is some(offset) and target + offset == microcents_above(reading, reference)
+    } else {
+      result[at] is none
+    }
+  }
+
+  var offsets: ReadOffsets = [none; 88]
+  for at in 0..88 {
+    reading = readings[at] else continue
+    target = (at + 1 - reference.key) * semitone + Int(tuning.deviations[at])
+    offsets[at] = microcents_above(reading, reference) - target
+  }
+
+  offsets
+}
+
+// Gives any key's offset (R11).
+pub fn offset_of(read: ReadOffsets, key: Key) -> Offset {
+  require any offset in read { offset is not none }
+  claim if read[key - 1] is some(own) { result == own }
+
+  // Beyond the outermost read keys, the nearest one's offset holds.
+  claim every p in 1..=88 {
+    is_beyond = (key < p and is_unread(read, 0, p)) or (p < key and is_unread(read, p, 89))
+    if is_beyond and read[p - 1] is some(nearest) { result == nearest }
+  }
+
+  claim every p in 1..key {
+    every q in key + 1..=88 {
+      if read[p - 1] is some(low) and read[q - 1] is some(high) and is_unread(read, p, q) {
+        is_rounded(result, low * (q - key) + high * (key - p), q - p)
+      }
+    }
+  }
+
+  // No key is taken to be flatter than all the read keys, nor sharper.
+  claim any other in read { other is some(offset) and offset <= result }
+  claim any other in read { other is some(offset) and offset >= result }
+
+  at = key - 1
+  if read[at] is some(own) { return own }
+
+  below = read[..at].find_last_where(offset => offset is not none)
+  above = read[at..].find_where(offset => offset is not none).map(distance => at + distance)
+  match (below, above) {
+    (some(p), some(q)) => between(read[p] else never, read[q] else never, at - p, q - at)
+    (some(nearest), none) | (none, some(nearest)) => read[nearest] else never
+    (none, none) => never
+  }
+}
+
+// Says that no key between these two has a reading.
+spec fn is_unread(read: ReadOffsets, low: Int, high: Int) -> Bool {
+  every at in 0..88 {
+    if low < at + 1 < high { read[at] is none }
+  }
+}
+
+fn between(below: Offset, above: Offset, keys_down: Key, keys_up: Key) -> Offset {
+  claim min(below, above) <= result <= max(below, above)
+
+  divide_rounded(below * keys_up + above * keys_down, keys_down + keys_up)
+}
