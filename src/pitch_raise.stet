@@ -1,6 +1,7 @@
 // The pitches at which a flat piano's keys were found, and how far to pull each past its target.
 //
 // This is kept apart from the settings, so that nothing which works out the tuning can see it (P8).
+import ./keyboard { Key }
 import ./pitch { ReferencePitch }
 
 // Every array here has key k at index k - 1.
@@ -29,4 +30,14 @@ pub fn PitchRaise.new() -> PitchRaise {
   var rows: [Overpull?; 88] = [none; 88]
   rows[0] = Overpull { percent: 25, limit_cents: 20 }
   PitchRaise { readings: [none; 88], rows }
+}
+
+// Gives the row with the greatest start key that isn't above this key (R12).
+pub fn PitchRaise.row(self, key: Key) -> Overpull {
+  claim any start in 0..key {
+    @rows[start] == result and every later in start + 1..key { @rows[later] is none }
+  }
+
+  start = @rows[..key].find_last_where(row => row is not none) else never
+  @rows[start] else never
 }
