@@ -35,6 +35,16 @@ target by a share of its error. None of these operations moves a target.
 | `forget KEY` | Removes that key's reading. |
 | `newpass` | Removes all readings. |
 | `overpull KEY PERCENT LIMIT` | Sets that share, and its limit in cents, from KEY up to the next row. At start it's `25 20`. |
+| `pull KEY` | Prints `KEY OFFSET PULL CENTS HZ`, and then `limited` if the pull was cut to its limit. |
+| `pulls` | Prints that for all 88 keys. |
+
+    $ printf 'measure 49 0\nreading 49 430000\npull 49\n' | tmp/main
+    ok
+    ok
+    49 -39.800 9.950 9.950 442.536
+
+So A4 is 39.8 cents flat, and is to be pulled 9.95 cents past its target, to 442.536 Hz. A key with no
+reading takes its offset from the read keys on either side.
 
 ## The library
 These five functions are pure. `Settings.tuning`, in src/tuning.stet, shows how the middle three fit

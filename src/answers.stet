@@ -1,13 +1,15 @@
 // Carries out each line, and words its answer.
-import ./commands { Change, Query, RaiseChange, Refusal }
+import ./commands { Change, Query, RaiseChange, RaiseQuery, Refusal }
 import ./line_rules {
   error_line, first_refusal, is_command, is_ignored, is_query, is_raise_command, is_raise_stored,
   is_stored, number, starts_with_digit,
 }
 import ./lines { Line }
 import ./measurements { apply_measurement, interpolate }
+import ./offsets { Offset, offset_of, read_offsets }
 import ./pitch { Note, Reference, beat_rates }
-import ./pitch_raise { PitchRaise }
+import ./pitch_raise { Overpull, PitchRaise }
+import ./pulls { pull_for }
 import ./rounding { divide_rounded, is_rounded }
 import ./tuning { Settings, max_deviation }
 
@@ -70,6 +72,12 @@ pub fn answer(edit settings: Settings, edit raise: PitchRaise, line: Line) -> Te
     result == beats_line(tuning.note(key), tuning.note(key + 12), settings.reference)
   }
 
+  claim if refused is none and is_command(line, "pull") {
+    tuning = settings.tuning()
+    offset = offset_of(read_offsets(raise.readings, tuning, settings.reference), key)
+    result == pull_line(tuning.note(key), offset, raise.row(key), settings.reference)
+  }
+
   if line.is_blank_or_comment() { return "" }
   carry_out(edit settings, edit raise, line) catch refusal { "error {refusal.name}\n" }
 }
@@ -108,6 +116,7 @@ fn carry_out(edit settings: Settings, edit raise: PitchRaise, line: Line) -> Tex
       apply_to_raise(edit raise, change)
       "ok\n"
     }
+    :raise_query(query) => report_raise(settings, raise, query)
   }
 }
 
@@ -153,13 +162,47 @@ fn report(settings: Settings, query: Query) -> Text {
   }
 }
 
+fn report_raise(settings: Settings, raise: PitchRaise, query: RaiseQuery) -> Text {
+  claim if succeeds { starts_with_digit(result) }
+
+  if settings.measured.is_empty() { fail Refusal.unmeasured }
+  if raise.readings.all(reading => reading is none) { fail Refusal.unread }
+
+  tuning = settings.tuning()
+  read = read_offsets(raise.readings, tuning, settings.reference)
+  (first, last) = match query {
+    :pull(key) => (key, key)
+    :all_pulls => (1, 88)
+  }
+
+  var text = ""
+  for key in first..=last {
+    text.add(pull_line(tuning.note(key), offset_of(read, key), raise.row(key), settings.reference))
+  }
+
+  text
+}
+
 fn target_line(note: Note, reference: Reference) -> Text {
   require -max_deviation <= note.deviation <= max_deviation
   claim result.starts_with("{note.key} {note.b} {to_cents(Int(note.deviation))} ")
 
   cents = to_cents(Int(note.deviation))
-  hertz = Thousandths.units(nearest_int(note.partial_millihertz(1, reference)))
-  "{note.key} {note.b} {cents} {hertz}\n"
+  "{note.key} {note.b} {cents} {to_hertz(note, reference)}\n"
+}
+
+fn pull_line(note: Note, offset: Offset, row: Overpull, reference: Reference) -> Text {
+  require -max_deviation <= note.deviation <= max_deviation
+
+  pull = pull_for(offset, row)
+  aim = Note { ..note, deviation: note.deviation + pull.microcents }
+  cents = "{to_cents(offset)} {to_cents(pull.microcents)} {to_cents(Int(aim.deviation))}"
+  mark = if pull.is_limited { " limited" } else { "" }
+  "{note.key} {cents} {to_hertz(aim, reference)}{mark}\n"
+}
+
+fn to_hertz(note: Note, reference: Reference) -> Thousandths {
+  Thousandths.units(nearest_int(note.partial_millihertz(1, reference)))
 }
 
 fn to_cents(microcents: Int) -> Thousandths {

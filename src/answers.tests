@@ -51,6 +51,25 @@ test "only a key that has a reading can be forgotten, and that needs no measurem
   expect last_answer("{setup}{each("forget 49", "newpass")}\nforget 49") == "error unread\n"
 }
 
+test "a pull needs a measurement first, and then a reading that wasn't refused" {
+  query = each("pull 1", "pulls")
+  expect last_answer("{each("", "reading 49 430000")}\n{query}") == "error unmeasured\n"
+  expect last_answer("measure 49 100\nreading 49 19999\n{query}") == "error unread\n"
+}
+
+test "pulls is the pull lines of all keys, in order" {
+  setup = "measure 10 400\nreading 20 81000\nreading 70 1400000\noverpull 40 30 10\n"
+  var pulls = ""
+  for key in 1..=88 { pulls.add(last_answer("{setup}pull {key}")) }
+  expect last_answer("{setup}pulls") == pulls
+}
+
+test "an offset or a pull that rounds to zero has no sign" {
+  // The offset is -346 microcents, and then 346.
+  pitches = each("5000000\nreading 49 4999999", "4999999\nreading 49 5000000")
+  expect last_answer("measure 49 0\nref 49 {pitches}\npull 49").starts_with("49 0.000 0.000 0.000 ")
+}
+
 test "a new pass needs no reading" { expect last_answer("newpass") == "ok\n" }
 
 // The prover can't follow `exp2`. But a frequency rises with the key, the pitch, B and the
@@ -59,6 +78,13 @@ test "the highest frequency and the fastest beats can be printed" {
   reference = Reference { key: 13, millihertz: 5_000_000 }
   expect target_line(Note { key: 88, b: 30_000, deviation: max_deviation }, reference)
     == "88 30000 13093.920 733037813.120\n"
+
+  expect pull_line(
+    Note { key: 88, b: 30_000, deviation: max_deviation },
+    -1_200_000_000,
+    Overpull { percent: 50, limit_cents: 100 },
+    reference,
+  ) == "88 -1200.000 100.000 13193.920 776626509.770 limited\n"
 
   deviation = each(max_deviation, -max_deviation)
   lower = Note { key: 76, b: 30_000, deviation: -deviation }

@@ -8,13 +8,18 @@ import ./pitch_raise { LimitCents, Overpull, Percent, Reading }
 // Each name is the word that's printed after `error`. They're in the order in which they apply.
 pub type Refusal = unknown | missing | malformed | range | zero | unmeasured | unread
 
-pub type Command = change(Change) | query(Query) | raise_change(RaiseChange)
+pub type Command =
+  | change(Change)
+  | query(Query)
+  | raise_change(RaiseChange)
+  | raise_query(RaiseQuery)
 
 // A measurement's limits are left to `apply_measurement`.
 pub type Change = measure(key: Int, b: Int) | weights(Key, Weights) | reference(Reference)
 pub type Query = inharm(Key) | target(Key) | all_targets | beats(OctaveKey)
 
 pub type RaiseChange = reading(Key, Reading) | forget(Key) | new_pass | overpull(Key, Overpull)
+pub type RaiseQuery = pull(Key) | all_pulls
 
 table Verb    | word: Str  | argument_count: Int {
   measure     | "measure"  | 2
@@ -28,6 +33,8 @@ table Verb    | word: Str  | argument_count: Int {
   forget      | "forget"   | 1
   new_pass    | "newpass"  | 0
   overpull    | "overpull" | 3
+  pull        | "pull"     | 1
+  all_pulls   | "pulls"    | 0
 }
 
 pub fn parse(line: Line) -> Command {
@@ -50,6 +57,8 @@ pub fn parse(line: Line) -> Command {
     :forget => :raise_change(:forget(to_key(numbers[0])))
     :new_pass => :raise_change(:new_pass)
     :overpull => :raise_change(:overpull(to_key(numbers[0]), to_overpull(numbers[1], numbers[2])))
+    :pull => :raise_query(:pull(to_key(numbers[0])))
+    :all_pulls => :raise_query(:all_pulls)
   }
 }
 

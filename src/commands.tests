@@ -30,6 +30,8 @@ test "each command of a pitch raise, at the ends of its limits" {
     == :raise_change(:overpull(1, Overpull { percent: 0, limit_cents: 100 }))
   expect parse_text("overpull 88 50 0")
     == :raise_change(:overpull(88, Overpull { percent: 50, limit_cents: 0 }))
+  expect parse_text("pull 88") == :raise_query(:pull(88))
+  expect parse_text("pulls") == :raise_query(:all_pulls)
 }
 
 test "a command is one of the spec's words exactly" {
@@ -64,7 +66,7 @@ test "a number just past its limits is out of range" {
   expect parse_text(
     each("reading 0 430000", "reading 89 430000", "reading 49 19999", "reading 49 5000001")
   ) fails Refusal.range
-  expect parse_text(each("forget 0", "forget 89")) fails Refusal.range
+  expect parse_text(each("forget 0", "forget 89", "pull 0", "pull 89")) fails Refusal.range
   expect parse_text(
     each("overpull 0 25 20", "overpull 89 25 20", "overpull 1 51 20", "overpull 1 25 101")
   ) fails Refusal.range

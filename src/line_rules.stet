@@ -17,13 +17,17 @@ pub spec fn is_query(line: Line) -> Bool {
     or is_command(line, "target")
     or is_command(line, "table")
     or is_command(line, "beats")
+    or is_pull_query(line)
 }
+
+spec fn is_pull_query(line: Line) -> Bool { is_command(line, "pull") or is_command(line, "pulls") }
 
 pub spec fn is_raise_command(line: Line) -> Bool {
   is_command(line, "reading")
     or is_command(line, "forget")
     or is_command(line, "newpass")
     or is_command(line, "overpull")
+    or is_pull_query(line)
 }
 
 // The number in an argument. One that's absent or isn't a number gives -1, which no limit allows.
@@ -42,6 +46,7 @@ pub spec fn first_refusal(line: Line, has_measurement: Bool, readings: Readings)
   if not is_within_limits(line) { return :range }
   if is_command(line, "weights") and every at in 1..=4 { number(line, at) == 0 } { return :zero }
   if is_query(line) and not has_measurement { return :unmeasured }
+  if is_pull_query(line) and every reading in readings { reading is none } { return :unread }
   if is_command(line, "forget") and not is_read(readings, number(line, 0)) { return :unread }
   none
 }
@@ -51,7 +56,10 @@ spec fn is_read(readings: Readings, key: Int) -> Bool {
 }
 
 spec fn arguments_wanted(line: Line) -> Int? {
-  if is_command(line, "table") or is_command(line, "newpass") { return 0 }
+  if is_command(line, "table") or is_command(line, "newpass") or is_command(line, "pulls") {
+    return 0
+  }
+
   if is_query(line) or is_command(line, "forget") { return 1 }
   if is_command(line, "measure") or is_command(line, "ref") { return 2 }
   if is_command(line, "reading") { return 2 }
