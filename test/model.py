@@ -25,6 +25,8 @@ LIMITS = {
     "forget": [KEY],
     "newpass": [],
     "overpull": [KEY, (0, 50), (0, 100)],
+    "pull": [KEY],
+    "pulls": [],
 }
 
 
@@ -35,6 +37,18 @@ def rounded(numerator, denominator):
 
 def exactly(text):
     return lambda field: field == str(text)
+
+
+def in_cents(microcents):
+    return exactly(Decimal(rounded(microcents, 1000)).scaleb(-3))
+
+
+def interpolated(values, k):
+    p = max((key for key in values if key <= k), default=min(values))
+    q = min((key for key in values if key >= k), default=max(values))
+    if p == q:
+        return values[p]
+    return rounded(values[p] * (q - k) + values[q] * (k - p), q - p)
 
 
 def within_r8(value, places, largest_frequency):
@@ -53,11 +67,7 @@ class Piano:
         self.readings, self.overpulls = {}, {1: [25, 20]}
 
     def b(self, k):
-        p = max((key for key in self.measured if key <= k), default=min(self.measured))
-        q = min((key for key in self.measured if key >= k), default=max(self.measured))
-        if p == q:
-            return self.measured[p]
-        return rounded(self.measured[p] * (q - k) + self.measured[q] * (k - p), q - p)
+        return interpolated(self.measured, k)
 
     def stretch(self, k):
         row = self.rows[max(start for start in self.rows if start <= k)]
@@ -79,13 +89,29 @@ class Piano:
         return n * first * 2 ** (Decimal(866 * self.b(k) * (n * n - 1)) / 1200000000)
 
     def target(self, k):
-        cents = Decimal(rounded(self.deviation(k), 1000)).scaleb(-3)
         hertz = self.partial(k, 1)
-        return [exactly(k), exactly(self.b(k)), exactly(cents), within_r8(hertz, 3, hertz)]
+        return [exactly(k), exactly(self.b(k)), in_cents(self.deviation(k)), within_r8(hertz, 3, hertz)]
 
     def beats(self, k):
         pairs = [(self.partial(k + 12, m), self.partial(k, 2 * m)) for m in (1, 2, 3, 4)]
         return [exactly(k)] + [within_r8(up - low, 2, max(up, low)) for up, low in pairs]
+
+    def read_offset(self, k):
+        ratio = Decimal(self.readings[k]) / 1000 / self.partial(k, 1)
+        return rounded(Fraction(1200000000 * ratio.ln() / Decimal(2).ln()), 1)
+
+    def pulls(self, keys):
+        offsets = {k: self.read_offset(k) for k in self.readings}
+        return [self.pull(k, interpolated(offsets, k)) for k in keys]
+
+    def pull(self, k, offset):
+        percent, limit = self.overpulls[max(start for start in self.overpulls if start <= k)]
+        pull, mark = rounded(-offset * percent, 100), []
+        if abs(pull) > limit * 10**6:
+            pull, mark = (limit if pull > 0 else -limit) * 10**6, [exactly("limited")]
+        hertz = self.partial(k, 1) * 2 ** (Decimal(pull) / 1200000000)
+        cents = [in_cents(n) for n in (offset, pull, self.deviation(k) + pull)]
+        return [exactly(k)] + cents + [within_r8(hertz, 3, hertz)] + mark
 
     def refusal(self, name, fields):
         if name not in LIMITS:
@@ -98,8 +124,10 @@ class Piano:
             return "range"
         if name == "weights" and not any(int(f) for f in fields[1:]):
             return "zero"
-        if name in ("inharm", "target", "table", "beats") and not self.measured:
+        if name in ("inharm", "target", "table", "beats", "pull", "pulls") and not self.measured:
             return "unmeasured"
+        if name in ("pull", "pulls") and not self.readings:
+            return "unread"
         if name == "forget" and int(fields[0]) not in self.readings:
             return "unread"
         return None
@@ -114,6 +142,8 @@ class Piano:
             return [[exactly("error"), exactly(word)]]
         if name == "table":
             return [self.target(k) for k in range(1, 89)]
+        if name == "pulls":
+            return self.pulls(range(1, 89))
         if name == "newpass":
             self.readings = {}
             return [[exactly("ok")]]
@@ -125,6 +155,8 @@ class Piano:
             return [self.target(key)]
         if name == "beats":
             return [self.beats(key)]
+        if name == "pull":
+            return self.pulls([key])
         if name == "measure":
             self.measured[key] = values[0]
         elif name == "weights":
@@ -155,7 +187,7 @@ def check(session):
 
 
 def random_line(rng):
-    name = rng.choices(list(LIMITS), weights=[20, 10, 6, 6, 12, 1, 12, 14, 6, 1, 8])[0]
+    name = rng.choices(list(LIMITS), weights=[20, 10, 6, 6, 12, 1, 12, 14, 6, 1, 8, 12, 1])[0]
     words = [name]
     for low, high in LIMITS[name]:
         small = rng.randint(low, low + (high - low) // 20)
@@ -168,17 +200,35 @@ def random_line(rng):
     return rng.choice(["", gap]) + gap.join(words) + rng.choice(["", gap])
 
 
+def random_pitch_raise(rng):
+    """Unlike random lines, this has readings near their targets, so few of its pulls are limited."""
+    lines = [f"measure {rng.randint(1, 88)} {rng.randint(0, 3000)}" for _ in range(3)]
+    for _ in range(4):
+        keys = rng.sample(range(1, 89), rng.choice([1, 2, 5, 20]))
+        for key in keys:
+            cents = 100 * (key - 49) + rng.uniform(-120, 30)
+            lines.append(f"reading {key} {round(440000 * 2 ** (cents / 1200))}")
+        lines.append(f"overpull {rng.randint(1, 88)} {rng.randint(0, 50)} {rng.randint(0, 100)}")
+        lines += ["pulls", f"forget {keys[0]}", f"ref 49 {rng.randint(435000, 445000)}", "pulls"]
+        lines.append(rng.choice(["newpass", random_line(rng)]))
+    return "\n".join(lines)
+
+
 def main():
     # These reach the highest and lowest frequencies, and the widest and narrowest octaves.
     every_query = "table\n" + "".join(f"beats {key}\n" for key in range(1, 77))
+    for low, high in ((20000, 5000000), (5000000, 20000)):
+        every_query += f"overpull 1 50 100\nreading 1 {low}\nreading 88 {high}\npulls\n"
     for reference in ("13 5000000", "88 20000"):
         for measured in ("1 30000", "76 30000\nmeasure 77 0", "1 0\nmeasure 12 0\nmeasure 13 30000"):
             check(f"ref {reference}\nmeasure {measured}\nweights 1 0 0 0 100\n{every_query}")
 
     rng = random.Random(440)
-    for _ in range(200):
+    for _ in range(250):
         lines = [random_line(rng) + rng.choice(["\n", "\r\n"]) for _ in range(rng.randint(1, 200))]
         check("".join(lines) + random_line(rng) + rng.choice(["", "\r"]))
+    for _ in range(20):
+        check(random_pitch_raise(rng))
 
 
 main()
