@@ -97,6 +97,8 @@ type NearKey = Int where 0 <= it <= 89
 type NearB = Int where 0 <= it <= 30_001
 type NearWeight = Int where 0 <= it <= 101
 type NearPitch = Int where 19_999 <= it <= 5_000_001
+type NearPercent = Int where 0 <= it <= 51
+type NearLimit = Int where 0 <= it <= 101
 
 type Step =
   | measure(NearKey, NearB)
@@ -107,6 +109,15 @@ type Step =
   | beats(NearKey)
   | all_targets
   | mistake(Mistake, NearKey)
+  | raise(RaiseStep)
+
+type RaiseStep =
+  | reading(NearKey, NearPitch)
+  | forget(NearKey)
+  | new_pass
+  | overpull(NearKey, NearPercent, NearLimit)
+  | pull(NearKey)
+  | all_pulls
 
 table Mistake  | verb: Str | rest: Str {
   unknown      | "tune"    | "5"
@@ -128,6 +139,12 @@ fn Step.line(self) -> Text {
     :beats(key) => "beats {key}"
     :all_targets => "table"
     :mistake(mistake, key) => "{mistake.verb} {key} {mistake.rest}"
+    :raise(:reading(key, millihertz)) => "reading {key} {millihertz}"
+    :raise(:forget(key)) => "forget {key}"
+    :raise(:new_pass) => "newpass"
+    :raise(:overpull(key, percent, limit)) => "overpull {key} {percent} {limit}"
+    :raise(:pull(key)) => "pull {key}"
+    :raise(:all_pulls) => "pulls"
   }
 }
 
@@ -143,6 +160,14 @@ fn answer_all(steps: [Step]) -> List<Text> {
 
   answers
 }
+
+// After these steps, the answers have shown every key's target and pull.
+const show_everything: List<Step> = [
+  :measure(49, 100),
+  :all_targets,
+  :raise(:reading(49, 430_000)),
+  :raise(:all_pulls),
+]
 
 test "P5: the reference key is exactly at pitch" (
   before: List<Step>,
@@ -165,7 +190,7 @@ test "P5: the reference key is exactly at pitch" (
 }
 
 test "P6: removing the refused lines changes no other answer" (script: List<Step>) {
-  steps = script + [Step.measure(49, 100), Step.all_targets]
+  steps = script + show_everything
   var kept = List<Step>(), kept_answers = List<Text>()
   for at, text in answer_all(steps) {
     if text.starts_with("error ") { continue }
@@ -189,4 +214,34 @@ test "P6: swapping adjacent measurements of different keys changes no later answ
   var swapped = answer_all(before + pair.reversed() + after + [Step.all_targets])
   swapped.swap(before.size, before.size + 1)
   expect swapped == in_order
+}
+
+test "P6: swapping adjacent readings of different keys changes no later answer" (
+  before: List<Step>,
+  first: (NearKey, NearPitch),
+  second: (NearKey, NearPitch),
+  after: List<Step>,
+) {
+  if first.0 == second.0 { return }
+
+  pair = [Step.raise(:reading(first.0, first.1)), Step.raise(:reading(second.0, second.1))]
+  in_order = answer_all(before + pair + after + show_everything)
+  var swapped = answer_all(before + pair.reversed() + after + show_everything)
+  swapped.swap(before.size, before.size + 1)
+  expect swapped == in_order
+}
+
+test "P8: taking out a pitch raise changes no other answer" (script: List<(Step, RaiseStep)>) {
+  var steps = List<Step>()
+  for (step, raise_step) in script { steps.extend([step, :raise(raise_step)]) }
+  steps.extend(show_everything)
+
+  var kept = List<Step>(), kept_answers = List<Text>()
+  for at, text in answer_all(steps) {
+    if steps[at] is :raise(_) { continue }
+    kept.push(steps[at])
+    kept_answers.push(text)
+  }
+
+  expect answer_all(kept) == kept_answers
 }

@@ -61,3 +61,14 @@ error unknown
 sort answers | uniq -c | sed 's/^ *//' > out
 expect_run 'a million lines' '0|500000 37 100 -1.212 219.846
 500088 ok|'
+
+# Every key has a reading, and one of them changes before each query.
+{
+  echo 'measure 49 0'
+  seq 88 | sed 's/.*/reading & 430000/'
+  yes "$(printf 'forget 88\nreading 88 430000\npull 49')" | head -n 999999
+} > many
+"$PROGRAM" < many > answers 2> err || code=$?
+sort answers | uniq -c | sed 's/^ *//' > out
+expect_run 'a million lines of a pitch raise' '0|333333 49 -39.800 9.950 9.950 442.536
+666755 ok|'
