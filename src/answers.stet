@@ -72,6 +72,10 @@ pub fn answer(edit settings: Settings, edit raise: PitchRaise, line: Line) -> Te
     result == beats_line(tuning.note(key), tuning.note(key + 12), settings.reference)
   }
 
+  claim if refused is none and is_command(line, "table") {
+    report(settings, :all_targets) returns text and result == text
+  }
+
   claim if refused is none and is_command(line, "pull") {
     tuning = settings.tuning()
     offset = offset_of(read_offsets(raise.readings, tuning, settings.reference), key)
@@ -104,6 +108,15 @@ fn carry_out(edit settings: Settings, edit raise: PitchRaise, line: Line) -> Tex
     identical(settings, old settings)
   } else {
     identical(raise, old raise)
+  }
+
+  // A query's answer is its report. Only a pull's is given the pitch raise (P8).
+  claim if commands.parse(line) returns :query(query) and succeeds {
+    report(settings, query) returns text and result == text
+  }
+
+  claim if commands.parse(line) returns :raise_query(query) and succeeds {
+    report_raise(settings, raise, query) returns text and result == text
   }
 
   match commands.parse(line) {
@@ -146,6 +159,9 @@ fn apply_to_raise(edit raise: PitchRaise, change: RaiseChange) {
 
 fn report(settings: Settings, query: Query) -> Text {
   claim if succeeds { starts_with_digit(result) }
+  claim if succeeds and query is :inharm(key) {
+    result == "{key} {interpolate(settings.measured, key)}\n"
+  }
 
   if settings.measured.is_empty() { fail Refusal.unmeasured }
 
@@ -169,18 +185,19 @@ fn report_raise(settings: Settings, raise: PitchRaise, query: RaiseQuery) -> Tex
   if raise.readings.all(reading => reading is none) { fail Refusal.unread }
 
   tuning = settings.tuning()
-  read = read_offsets(raise.readings, tuning, settings.reference)
-  (first, last) = match query {
-    :pull(key) => (key, key)
-    :all_pulls => (1, 88)
-  }
+  reference = settings.reference
+  read = read_offsets(raise.readings, tuning, reference)
+  match query {
+    :pull(key) => pull_line(tuning.note(key), offset_of(read, key), raise.row(key), reference)
+    :all_pulls => {
+      var text = ""
+      for key in 1..=88 {
+        text.add(pull_line(tuning.note(key), offset_of(read, key), raise.row(key), reference))
+      }
 
-  var text = ""
-  for key in first..=last {
-    text.add(pull_line(tuning.note(key), offset_of(read, key), raise.row(key), settings.reference))
+      text
+    }
   }
-
-  text
 }
 
 fn target_line(note: Note, reference: Reference) -> Text {
@@ -193,12 +210,19 @@ fn target_line(note: Note, reference: Reference) -> Text {
 
 fn pull_line(note: Note, offset: Offset, row: Overpull, reference: Reference) -> Text {
   require -max_deviation <= note.deviation <= max_deviation
+  spec pulled = pull_for(offset, row)
+  spec aimed = Int(note.deviation) + pulled.microcents
+  claim result.starts_with(
+    "{note.key} {to_cents(offset)} {to_cents(pulled.microcents)} {to_cents(aimed)} "
+  )
+  claim result.ends_with(" limited\n") == pulled.is_limited
 
   pull = pull_for(offset, row)
   aim = Note { ..note, deviation: note.deviation + pull.microcents }
-  cents = "{to_cents(offset)} {to_cents(pull.microcents)} {to_cents(Int(aim.deviation))}"
+  cents = to_cents(Int(aim.deviation))
+  hertz = to_hertz(aim, reference)
   mark = if pull.is_limited { " limited" } else { "" }
-  "{note.key} {cents} {to_hertz(aim, reference)}{mark}\n"
+  "{note.key} {to_cents(offset)} {to_cents(pull.microcents)} {cents} {hertz}{mark}\n"
 }
 
 fn to_hertz(note: Note, reference: Reference) -> Thousandths {
