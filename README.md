@@ -1,7 +1,8 @@
 # Stretch tuning calculator
 
 From the inharmonicity of a few keys of a piano, this works out a target pitch for every key and the
-beats to listen for in each octave. SPEC.md has the exact rules.
+beats to listen for in each octave. For a piano that's flat, it also says how far past its target to
+pull each key. SPEC.md has the exact rules.
 
 ## Running it
 `stet build` writes the program to tmp/main. It takes no arguments, and answers one operation on
@@ -79,11 +80,22 @@ folder. Then import a module, as in `import piano/tuning/curve`. test/library.sh
   and the weights row in force there.
 - A line gets the first error word that applies, and is accepted if none does. A blank line or a
   comment prints nothing.
-- The settings start as R2 says. An accepted `measure`, `weights` or `ref` prints `ok`, stores just
-  what was entered, and leaves every other setting alone. No other line changes anything.
+- The settings start as R2 says. An accepted `measure`, `weights`, `ref`, `reading` or `overpull`
+  prints `ok`, stores just what was entered, and leaves everything else alone. `forget` removes just
+  its key's reading, and `newpass` just the readings. No other line changes anything (P9).
 - The answer to `inharm`, `target` or `beats` starts with the key that was named. The B that's printed
   is R3's, and the cents are the key's deviation, rounded to a thousandth, both from the settings at
   that moment. The rest of a `target` or `beats` line is only tested.
+- No line of a pitch raise changes a measurement, a weights row or the reference, and the answers to
+  the other queries are worked out from those alone (P8).
+- A read key's offset is the interval from the reference pitch to its reading, less the interval to its
+  target. The first of those is a logarithm, which is only tested.
+- Any other key's offset is R11's, which is never beyond the flattest or the sharpest read key's.
+- A pull is its row's share of the offset, rounded, and is cut just when that's more than the limit.
+  It's never beyond the limit, nor on the side of the target where the offset is (P7).
+- The answer to `pull` has the key that was named, its offset, its pull under the row in force there,
+  and its deviation plus that pull, each rounded to a thousandth of a cent. It ends with `limited`
+  exactly when the pull was cut. Its hertz are only tested.
 - Every deviation is under 11 octaves, and so is small enough to print.
 - Each step of the scanner keeps a line's fields and numbers as its bytes spell them, and drops only
   a CR that's just before the LF. What it cuts from a very long line can't change the answer.
@@ -98,12 +110,17 @@ and the answers' one line at a time. The loops that join them are only tested.
 ## What's only tested
 - That the input is divided at each LF, wherever its chunks end, and that each line's answer is
   printed once and in order.
-- That `table` is the 88 `target` lines, and how a number with decimals is written out.
-- Hertz and beat rates, including that they follow the reference that was set. test/model.py compares
-  whole sessions with a 50-digit model, to R8's bounds.
+- That `table` is the 88 `target` lines and `pulls` the 88 `pull` lines, and how a number with
+  decimals is written out.
+- Hertz and beat rates, including that they follow the reference that was set, and that a `pull`
+  line's hertz follow its pull. test/model.py compares whole sessions with a 50-digit model, to R8's
+  bounds.
+- The interval from the reference pitch to a reading, including that it's rounded the right way just
+  over 0.001 microcent from a tie (R9).
 - Where the library's beat rates stop being finite.
-- That the reference key prints exactly its pitch (P5), and that removing refused lines or swapping
-  measurements changes no answer (P6), on generated sessions.
+- That the reference key prints exactly its pitch (P5), that removing refused lines or swapping
+  measurements or readings changes no answer (P6), and that taking a pitch raise out of a whole
+  session changes no other answer (P8), on generated sessions.
 - The words `usage` and `io` on standard error, and that the lines before a failed read are answered.
 - That real streams which fail are noticed: a full disk, a closed pipe and a socket that's reset.
 - Lines of 100 MB, and a million lines of input.
@@ -112,3 +129,7 @@ and the answers' one line at a time. The loops that join them are only tested.
 That a frequency or a rate fits in a 64-bit integer is checked each time one is printed, since the
 prover can't follow a float's power of two. A test prints them at the highest pitch, B and deviation,
 where they're still millions of times smaller.
+
+That a reading is within eight octaves of the reference pitch is checked each time its offset is
+worked out, since the prover can't follow a logarithm either. A test tries the two pitches that are
+furthest apart.
