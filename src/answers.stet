@@ -205,7 +205,8 @@ fn target_line(note: Note, reference: Reference) -> Text {
   claim result.starts_with("{note.key} {note.b} {to_cents(Int(note.deviation))} ")
 
   cents = to_cents(Int(note.deviation))
-  "{note.key} {note.b} {cents} {to_hertz(note, reference)}\n"
+  hertz = to_hertz(note, reference)
+  "{note.key} {note.b} {cents} {hertz}\n"
 }
 
 fn pull_line(note: Note, offset: Offset, row: Overpull, reference: Reference) -> Text {
