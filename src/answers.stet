@@ -180,6 +180,11 @@ fn report(settings: Settings, query: Query) -> Text {
 
 fn report_raise(settings: Settings, raise: PitchRaise, query: RaiseQuery) -> Text {
   claim if succeeds { starts_with_digit(result) }
+  claim if succeeds and query is :pull(key) {
+    tuning = settings.tuning()
+    offset = offset_of(read_offsets(raise.readings, tuning, settings.reference), key)
+    result == pull_line(tuning.note(key), offset, raise.row(key), settings.reference)
+  }
 
   if settings.measured.is_empty() { fail Refusal.unmeasured }
   if raise.readings.all(reading => reading is none) { fail Refusal.unread }
