@@ -77,19 +77,19 @@ test "a new pass needs no reading" { expect last_answer("newpass") == "ok\n" }
 test "the highest frequency and the fastest beats can be printed" {
   reference = Reference { key: 13, millihertz: 5_000_000 }
   expect target_line(Note { key: 88, b: 30_000, deviation: max_deviation }, reference)
-    == "88 30000 13093.920 733037813.120\n"
+    == "88 30000 13143.920 754517460.588\n"
 
   expect pull_line(
     Note { key: 88, b: 30_000, deviation: max_deviation },
     -1_200_000_000,
     Overpull { percent: 50, limit_cents: 100 },
     reference,
-  ) == "88 -1200.000 100.000 13193.920 776626509.770 limited\n"
+  ) == "88 -1200.000 100.000 13243.920 799383403.543 limited\n"
 
   deviation = each(max_deviation, -max_deviation)
   lower = Note { key: 76, b: 30_000, deviation: -deviation }
   expect beats_line(lower, Note { key: 88, b: 30_000, deviation }, reference)
-    .ends_with(if deviation > 0 { " 3672363141.17\n" } else { " -7547031712.34\n" })
+    .ends_with(if deviation > 0 { " 3779971712.48\n" } else { " -7768176678.70\n" })
 }
 
 // A generated line. Its numbers reach a little past their limits, so some lines are refused.

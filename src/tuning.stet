@@ -5,27 +5,40 @@ import ./measurements { Inharmonicity, Measurements, interpolate }
 import ./octaves { Weights, is_compromise, max_stretch, octave_stretch }
 import ./pitch { Note, Reference }
 import ./rounding { is_rounded }
+import ./shifts { Shifts, max_shift, shift_of }
 
 // Every array here has key k at index k - 1.
 
 // The weights row that starts at each key, if any. One always starts at key 1.
 pub type WeightsRows = [Weights?; 88] where it[0] is not none
 
-pub data Settings { measured: Measurements, rows: WeightsRows, reference: Reference }
+pub data Settings {
+  measured: Measurements,
+  rows: WeightsRows,
+  reference: Reference,
+  shifts: Shifts,
+}
 
 // The settings at start (R2).
 pub fn Settings.new() -> Settings {
   claim result.measured.is_empty()
   claim result.rows[0] == [1, 1, 1, 0] and every at in 1..88 { result.rows[at] is none }
   claim result.reference.key == 49 and result.reference.millihertz == 440_000
+  claim every shift in result.shifts { shift == 0 }
 
   var rows: [Weights?; 88] = [none; 88]
   rows[0] = [1, 1, 1, 0]
-  Settings { measured: [], rows, reference: Reference { key: 49, millihertz: 440_000 } }
+  Settings {
+    measured: [],
+    rows,
+    reference: Reference { key: 49, millihertz: 440_000 },
+    shifts: [0; 12],
+  }
 }
 
-// A deviation adds up part of the reference octave's stretch, and at most seven whole ones.
-pub const max_deviation = 8 * max_stretch
+// A deviation adds up part of the reference octave's stretch, at most seven whole ones, and a
+// shift.
+pub const max_deviation = 8 * max_stretch + max_shift
 
 pub data Tuning { inharmonicities: [Inharmonicity; 88], deviations: [i128; 88] }
 
@@ -35,10 +48,12 @@ pub fn Settings.tuning(self) -> Tuning {
   claim result.deviations[@reference.key - 1] == 0
   claim every deviation in result.deviations { -max_deviation <= deviation <= max_deviation }
 
-  // The octave below the reference key is divided evenly.
+  // The octave below the reference key is divided evenly, and then each of its keys is shifted.
   claim every i in 0..=12 {
+    key = @reference.key - i
     width = -result.deviations[@reference.key - 13]
-    is_rounded(-result.deviations[@reference.key - 1 - i], width * i, 12)
+    unshifted = result.deviations[key - 1] - shift_of(@shifts, key, @reference.key)
+    is_rounded(-unshifted, width * i, 12)
   }
 
   // Each octave is stretched by the last row that starts at or below its lower key.
@@ -68,7 +83,9 @@ pub fn Settings.tuning(self) -> Tuning {
   }
 
   proof deviations_are_bounded(stretches, @reference.key, max_stretch)
-  Tuning { inharmonicities, deviations: deviations(stretches, @reference.key) }
+  var curve = deviations(stretches, @reference.key)
+  for at in 0..88 { curve[at] += shift_of(@shifts, at + 1, @reference.key) }
+  Tuning { inharmonicities, deviations: curve }
 }
 
 spec fn row_in_force(rows: WeightsRows, at: Int) -> Weights? {

@@ -1,3 +1,4 @@
+import ./keyboard { ReferenceKey }
 import ./measurements { Measurement }
 
 fn evenly_measured() -> Settings {
@@ -22,4 +23,30 @@ test "a weights row holds from its key up to the next row" {
   expect tuning.stretch(each(1, 29)) == 1_212_400
   expect tuning.stretch(each(30, 75)) == 259_800
   expect tuning.stretch(76) == 1_039_200
+}
+
+test "a shift is added to each key of its note, and changes nothing else" {
+  var settings = evenly_measured(), expected = settings.tuning()
+  shift = each(1_500_000, -1000, max_shift, -max_shift)
+  settings.shifts[3] = shift
+  for c in [4, 16, 28, 40, 52, 64, 76, 88] { expected.deviations[c - 1] += shift }
+  expect settings.tuning() == expected
+}
+
+test "a shift of the reference key's note moves no key" {
+  var settings = evenly_measured()
+  settings.shifts[0] = 1_500_000
+  expect settings.tuning() == evenly_measured().tuning()
+}
+
+test "no shifts move the reference key, or change an octave's stretch" (
+  shifts: Shifts,
+  reference: ReferenceKey,
+) {
+  var settings = evenly_measured()
+  settings.shifts = shifts
+  settings.reference.key = reference
+  tuning = settings.tuning()
+  expect tuning.note(reference).deviation == 0
+  for key in 1..=76 { expect tuning.stretch(key) == 1_212_400 }
 }
