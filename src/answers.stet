@@ -11,6 +11,7 @@ import ./pitch { Note, Reference, beat_rates }
 import ./pitch_raise { Overpull, PitchRaise }
 import ./pulls { pull_for }
 import ./rounding { divide_rounded, is_rounded }
+import ./shifts { note_index }
 import ./tuning { Settings, max_deviation }
 
 // A Decimal prints all of its places, and has no negative zero.
@@ -142,6 +143,7 @@ fn apply(edit settings: Settings, change: Change) {
     }
     :weights(key, weights) => settings.rows[key - 1] = weights
     :reference(reference) => settings.reference = reference
+    :shift(key, shift) => settings.shifts[note_index(key)] = shift
   }
 }
 

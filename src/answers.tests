@@ -72,6 +72,22 @@ test "an offset or a pull that rounds to zero has no sign" {
 
 test "a new pass needs no reading" { expect last_answer("newpass") == "ok\n" }
 
+test "a shift of the reference key's note is kept until the reference is on another note" {
+  setup = "measure 49 0\nsharpen {each(1, 49, 85)} 2000\nsharpen 40 1500\n"
+  expect last_answer("{setup}target 49") == "49 0 0.000 440.000\n"
+  expect last_answer("{setup}target 37") == "37 0 0.000 220.000\n"
+  expect last_answer("{setup}target 40") == "40 0 1.500 261.852\n"
+  expect last_answer("{setup}reading 49 430000\npull 49") == "49 -39.800 9.950 9.950 442.536\n"
+  expect last_answer("{setup}ref 51 493883\ntarget 49") == "49 0 2.000 440.508\n"
+}
+
+test "a reference on a shifted note is at pitch, and doesn't lose the shift" {
+  setup = "measure 49 0\nsharpen 40 1500\nref 52 523250\n"
+  expect last_answer("{setup}target 52") == "52 0 0.000 523.250\n"
+  expect last_answer("{setup}target 40") == "40 0 0.000 261.625\n"
+  expect last_answer("{setup}ref 49 440000\ntarget 40") == "40 0 1.500 261.852\n"
+}
+
 // The prover can't follow `exp2`. But a frequency rises with the key, the pitch, B and the
 // deviation, so these are the largest numbers that `nearest_int` can get.
 test "the highest frequency and the fastest beats can be printed" {

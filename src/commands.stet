@@ -1,9 +1,10 @@
 // What a line asks for, or why it's refused.
 import ./keyboard { Key, OctaveKey, ReferenceKey }
-import ./lines { Line }
+import ./lines { Line, Number }
 import ./octaves { Weight, Weights }
 import ./pitch { Reference, ReferencePitch }
 import ./pitch_raise { LimitCents, Overpull, Percent, Reading }
+import ./shifts { Shift }
 
 // Each name is the word that's printed after `error`. They're in the order in which they apply.
 pub type Refusal = unknown | missing | malformed | range | zero | unmeasured | unread
@@ -15,7 +16,12 @@ pub type Command =
   | raise_query(RaiseQuery)
 
 // A measurement's limits are left to `apply_measurement`.
-pub type Change = measure(key: Int, b: Int) | weights(Key, Weights) | reference(Reference)
+pub type Change =
+  | measure(key: Int, b: Int)
+  | weights(Key, Weights)
+  | reference(Reference)
+  | shift(Key, Shift)
+
 pub type Query = inharm(Key) | target(Key) | all_targets | beats(OctaveKey)
 
 pub type RaiseChange = reading(Key, Reading) | forget(Key) | new_pass | overpull(Key, Overpull)
@@ -25,6 +31,8 @@ table Verb    | word: Str  | argument_count: Int {
   measure     | "measure"  | 2
   weights     | "weights"  | 5
   reference   | "ref"      | 2
+  sharpen     | "sharpen"  | 2
+  flatten     | "flatten"  | 2
   inharm      | "inharm"   | 1
   target      | "target"   | 1
   all_targets | "table"    | 0
@@ -49,6 +57,8 @@ pub fn parse(line: Line) -> Command {
     :measure => :change(:measure(numbers[0], numbers[1]))
     :weights => :change(:weights(to_key(numbers[0]), to_weights(numbers[1..])))
     :reference => :change(:reference(to_reference(numbers[0], numbers[1])))
+    :sharpen => :change(:shift(to_key(numbers[0]), to_shift(numbers[1])))
+    :flatten => :change(:shift(to_key(numbers[0]), -to_shift(numbers[1])))
     :inharm => :query(:inharm(to_key(numbers[0])))
     :target => :query(:target(to_key(numbers[0])))
     :all_targets => :query(:all_targets)
@@ -79,6 +89,8 @@ fn to_reference(key: Int, millihertz: Int) -> Reference {
 fn to_pitch(millihertz: Int) -> ReferencePitch {
   ReferencePitch.of(millihertz) else fail Refusal.range
 }
+
+fn to_shift(millicents: Number) -> Shift { Shift.of(millicents * 1000) else fail Refusal.range }
 
 fn to_overpull(percent: Int, limit_cents: Int) -> Overpull {
   Overpull {

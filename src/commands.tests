@@ -21,6 +21,17 @@ test "each command, at the ends of its limits" {
   expect parse_text("beats 76") == :query(:beats(76))
 }
 
+test "a shift, at the ends of its limits" {
+  expect parse_text("sharpen 1 50000") == :change(:shift(1, 50_000_000))
+  expect parse_text("flatten 88 50000") == :change(:shift(88, -50_000_000))
+  expect parse_text(each("sharpen 40 0", "flatten 40 0")) == :change(:shift(40, 0))
+}
+
+test "a shift past its limits is out of range" {
+  numbers = each("0 5", "89 5", "40 50001", "40 99999999999999999999")
+  expect parse_text("{each("sharpen", "flatten")} {numbers}") fails Refusal.range
+}
+
 test "each command of a pitch raise, at the ends of its limits" {
   expect parse_text("reading 1 20000") == :raise_change(:reading(1, 20_000))
   expect parse_text("reading 88 5000000") == :raise_change(:reading(88, 5_000_000))

@@ -6,6 +6,7 @@ import ./commands { Refusal }
 import ./lines { Line, huge, kept_arguments, kept_name_bytes }
 import ./measurements { Measurements }
 import ./pitch_raise { OverpullRows, PitchRaise, Readings }
+import ./shifts { Shifts }
 import ./tuning { Settings, WeightsRows }
 
 pub spec fn is_ignored(line: Line) -> Bool { line.name.size == 0 or line.name[0] == '#' }
@@ -21,6 +22,10 @@ pub spec fn is_query(line: Line) -> Bool {
 }
 
 spec fn is_pull_query(line: Line) -> Bool { is_command(line, "pull") or is_command(line, "pulls") }
+
+pub spec fn is_shift_command(line: Line) -> Bool {
+  is_command(line, "sharpen") or is_command(line, "flatten")
+}
 
 pub spec fn is_raise_command(line: Line) -> Bool {
   is_command(line, "reading")
@@ -62,7 +67,7 @@ spec fn arguments_wanted(line: Line) -> Int? {
 
   if is_query(line) or is_command(line, "forget") { return 1 }
   if is_command(line, "measure") or is_command(line, "ref") { return 2 }
-  if is_command(line, "reading") { return 2 }
+  if is_command(line, "reading") or is_shift_command(line) { return 2 }
   if is_command(line, "overpull") { return 3 }
   if is_command(line, "weights") { return 5 }
   none
@@ -89,6 +94,7 @@ spec fn is_within_limits(line: Line) -> Bool {
     return 1 <= key <= 88 and 0 <= number(line, 1) <= 50 and 0 <= number(line, 2) <= 100
   }
 
+  if is_shift_command(line) { return 1 <= key <= 88 and 0 <= number(line, 1) <= 50_000 }
   if is_command(line, "beats") { return 1 <= key <= 76 }
   1 <= key <= 88
 }
@@ -118,23 +124,31 @@ pub spec fn error_line(refusal: Refusal) -> Str {
 // A query's answer starts with a key, so it can't be taken for `ok` or an error.
 pub spec fn starts_with_digit(text: [u8]) -> Bool { text.size > 0 and '0' <= text[0] <= '9' }
 
-// Says that the settings hold what an accepted `measure`, `weights` or `ref` entered, and are
-// otherwise as they were.
+// Says that the settings hold what an accepted `measure`, `weights`, `ref`, `sharpen` or `flatten`
+// entered, and are otherwise as they were.
 pub spec fn is_stored(line: Line, before: Settings, after: Settings) -> Bool {
   key = number(line, 0)
   if is_command(line, "measure") {
     is_measurement_stored(key, number(line, 1), before.measured, after.measured)
       and after.rows == before.rows
       and after.reference == before.reference
+      and after.shifts == before.shifts
   } else if is_command(line, "weights") {
     is_row_stored(line, before.rows, after.rows)
       and after.measured == before.measured
+      and after.reference == before.reference
+      and after.shifts == before.shifts
+  } else if is_shift_command(line) {
+    is_shift_stored(line, before.shifts, after.shifts)
+      and after.measured == before.measured
+      and after.rows == before.rows
       and after.reference == before.reference
   } else {
     after.reference.key == key
       and after.reference.millihertz == number(line, 1)
       and after.measured == before.measured
       and after.rows == before.rows
+      and after.shifts == before.shifts
   }
 }
 
@@ -157,6 +171,16 @@ spec fn is_row_stored(line: Line, before: WeightsRows, after: WeightsRows) -> Bo
     }
   }
 }
+
+spec fn is_shift_stored(line: Line, before: Shifts, after: Shifts) -> Bool {
+  microcents = number(line, 1) * if is_command(line, "sharpen") { 1000 } else { -1000 }
+  every at in 0..12 {
+    after[at] == if names_note(line, at) { microcents } else { before[at] }
+  }
+}
+
+// Says that the line's key is a whole number of octaves from the lowest key of this note.
+pub spec fn names_note(line: Line, at: Int) -> Bool { (number(line, 0) - (at + 1)) % 12 == 0 }
 
 // Says that the pitch raise holds what one of its accepted changes entered, and is otherwise as it
 // was.
