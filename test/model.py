@@ -17,6 +17,8 @@ LIMITS = {
     "measure": [KEY, (0, 30000)],
     "weights": [KEY] + [WEIGHT] * 4,
     "ref": [(13, 88), (20000, 5000000)],
+    "sharpen": [KEY, (0, 50000)],
+    "flatten": [KEY, (0, 50000)],
     "inharm": [KEY],
     "target": [KEY],
     "table": [],
@@ -51,6 +53,10 @@ def interpolated(values, k):
     return rounded(values[p] * (q - k) + values[q] * (k - p), q - p)
 
 
+def keys_of_note(k):
+    return [*range(k, 0, -12), *range(k + 12, 89, 12)]
+
+
 def within_r8(value, places, largest_frequency):
     slack = Decimal("0.00001") if largest_frequency < 20000 else largest_frequency / 10**9
     return lambda field: (
@@ -65,6 +71,7 @@ class Piano:
         self.measured, self.rows = {}, {1: [1, 1, 1, 0]}
         self.reference, self.millihertz = 49, 440000
         self.readings, self.overpulls = {}, {1: [25, 20]}
+        self.shifts = {k: 0 for k in range(1, 89)}
 
     def b(self, k):
         return interpolated(self.measured, k)
@@ -75,13 +82,16 @@ class Piano:
         ideals = [866 * (lower * (4 * m * m - 1) - upper * (m * m - 1)) for m in (1, 2, 3, 4)]
         return rounded(sum(w * s for w, s in zip(row, ideals)), sum(row))
 
-    def deviation(self, k):
+    def unshifted(self, k):
         r = self.reference
         if k > r:
-            return self.deviation(k - 12) + self.stretch(k - 12)
+            return self.unshifted(k - 12) + self.stretch(k - 12)
         if k < r - 12:
-            return self.deviation(k + 12) - self.stretch(k)
+            return self.unshifted(k + 12) - self.stretch(k)
         return -rounded(self.stretch(r - 12) * (r - k), 12)
+
+    def deviation(self, k):
+        return self.unshifted(k) + (0 if self.reference in keys_of_note(k) else self.shifts[k])
 
     def partial(self, k, n):
         octaves = Decimal(k - self.reference) / 12 + Decimal(self.deviation(k)) / 1200000000
@@ -161,6 +171,9 @@ class Piano:
             self.measured[key] = values[0]
         elif name == "weights":
             self.rows[key] = values
+        elif name in ("sharpen", "flatten"):
+            for k in keys_of_note(key):
+                self.shifts[k] = values[0] * (1000 if name == "sharpen" else -1000)
         elif name == "reading":
             self.readings[key] = values[0]
         elif name == "forget":
@@ -187,7 +200,7 @@ def check(session):
 
 
 def random_line(rng):
-    name = rng.choices(list(LIMITS), weights=[20, 10, 6, 6, 12, 1, 12, 14, 6, 1, 8, 12, 1])[0]
+    name = rng.choices(list(LIMITS), weights=[20, 10, 6, 5, 5, 6, 12, 1, 12, 14, 6, 1, 8, 12, 1])[0]
     words = [name]
     for low, high in LIMITS[name]:
         small = rng.randint(low, low + (high - low) // 20)
@@ -209,6 +222,7 @@ def random_pitch_raise(rng):
             cents = 100 * (key - 49) + rng.uniform(-120, 30)
             lines.append(f"reading {key} {round(440000 * 2 ** (cents / 1200))}")
         lines.append(f"overpull {rng.randint(1, 88)} {rng.randint(0, 50)} {rng.randint(0, 100)}")
+        lines.append(f"{rng.choice(['sharpen', 'flatten'])} {keys[-1]} {rng.randint(0, 50000)}")
         lines += ["pulls", f"forget {keys[0]}", f"ref 49 {rng.randint(435000, 445000)}", "pulls"]
         lines.append(rng.choice(["newpass", random_line(rng)]))
     return "\n".join(lines)
@@ -219,6 +233,10 @@ def main():
     every_query = "table\n" + "".join(f"beats {key}\n" for key in range(1, 77))
     for low, high in ((20000, 5000000), (5000000, 20000)):
         every_query += f"overpull 1 50 100\nreading 1 {low}\nreading 88 {high}\npulls\n"
+    every_query += "".join(
+        "".join(f"{verb} {key} 50000\n" for key in range(1, 13)) + every_query
+        for verb in ("sharpen", "flatten")
+    )
     for reference in ("13 5000000", "88 20000"):
         for measured in ("1 30000", "76 30000\nmeasure 77 0", "1 0\nmeasure 12 0\nmeasure 13 30000"):
             check(f"ref {reference}\nmeasure {measured}\nweights 1 0 0 0 100\n{every_query}")
