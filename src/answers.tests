@@ -113,6 +113,7 @@ type NearKey = Int where 0 <= it <= 89
 type NearB = Int where 0 <= it <= 30_001
 type NearWeight = Int where 0 <= it <= 101
 type NearPitch = Int where 19_999 <= it <= 5_000_001
+type NearAmount = Int where 0 <= it <= 50_001
 type NearPercent = Int where 0 <= it <= 51
 type NearLimit = Int where 0 <= it <= 101
 
@@ -120,12 +121,17 @@ type Step =
   | measure(NearKey, NearB)
   | weights(NearKey, [NearWeight; 4])
   | reference(NearKey, NearPitch)
+  | shift(ShiftStep)
   | inharm(NearKey)
   | target(NearKey)
   | beats(NearKey)
   | all_targets
   | mistake(Mistake, NearKey)
   | raise(RaiseStep)
+
+type Direction = sharpen | flatten
+
+data ShiftStep { direction: Direction, key: NearKey, amount: NearAmount }
 
 type RaiseStep =
   | reading(NearKey, NearPitch)
@@ -150,6 +156,7 @@ fn Step.line(self) -> Text {
     :measure(key, b) => "measure {key} {b}"
     :weights(key, w) => "weights {key} {w[0]} {w[1]} {w[2]} {w[3]}"
     :reference(key, millihertz) => "ref {key} {millihertz}"
+    :shift(shift) => "{shift.direction.name} {shift.key} {shift.amount}"
     :inharm(key) => "inharm {key}"
     :target(key) => "target {key}"
     :beats(key) => "beats {key}"
@@ -261,3 +268,21 @@ test "P8: taking out a pitch raise changes no other answer" (script: List<(Step,
 
   expect answer_all(kept) == kept_answers
 }
+
+test "P11: once every shift is back at 0, the answers are as if there had been none" (
+  script: List<(Step, ShiftStep)>,
+  direction: Direction,
+  later: List<Step>,
+) {
+  var shifted = List<Step>()
+  for (step, shift) in script { shifted.extend([step, :shift(shift)]) }
+  for key in 40..52 {
+    shifted.push(:shift(ShiftStep { direction, key, amount: 0 }))
+  }
+
+  plain = without_shifts(shifted)
+  after = without_shifts(later) + show_everything
+  expect answer_all(shifted + after)[shifted.size..] == answer_all(plain + after)[plain.size..]
+}
+
+fn without_shifts(steps: [Step]) -> List<Step> { steps.filter(step => step is not :shift(_)) }

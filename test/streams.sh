@@ -72,3 +72,15 @@ expect_run 'a million lines' '0|500000 37 100 -1.212 219.846
 sort answers | uniq -c | sed 's/^ *//' > out
 expect_run 'a million lines of a pitch raise' '0|333333 49 -39.800 9.950 9.950 442.536
 666755 ok|'
+
+# Every note is shifted, and one of the shifts changes before each query.
+{
+  echo 'measure 49 0'
+  seq 88 | sed 's/.*/flatten & 50000/'
+  yes "$(printf 'sharpen 88 1500\ntarget 40\nflatten 4 0\ntarget 40')" | head -n 1000000
+} > many
+"$PROGRAM" < many > answers 2> err || code=$?
+sort answers | uniq -c | sed 's/^ *//' > out
+expect_run 'a million lines with shifts' '0|250000 40 0 0.000 261.626
+250000 40 0 1.500 261.852
+500089 ok|'
