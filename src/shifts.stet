@@ -21,3 +21,12 @@ pub fn shift_of(shifts: Shifts, key: Key, reference: ReferenceKey) -> Shift {
   note = note_index(key)
   if note == note_index(reference) { 0 } else { shifts[note] }
 }
+
+// The curve has key k's deviation at index k - 1.
+pub fn add_shifts(edit curve: [i128; 88], shifts: Shifts, reference: ReferenceKey) {
+  for lowest in 0..12 {
+    shift = shift_of(shifts, lowest + 1, reference)
+    if shift == 0 { continue }
+    for at in lowest..88 by 12 { curve[at] += shift }
+  }
+}

@@ -5,7 +5,7 @@ import ./measurements { Inharmonicity, Measurements, interpolate }
 import ./octaves { Weights, is_compromise, max_stretch, octave_stretch }
 import ./pitch { Note, Reference }
 import ./rounding { is_rounded }
-import ./shifts { Shifts, max_shift, shift_of }
+import ./shifts { Shifts, add_shifts, max_shift, shift_of }
 
 // Every array here has key k at index k - 1.
 
@@ -84,7 +84,7 @@ pub fn Settings.tuning(self) -> Tuning {
 
   proof deviations_are_bounded(stretches, @reference.key, max_stretch)
   var curve = deviations(stretches, @reference.key)
-  for at in 0..88 { curve[at] += shift_of(@shifts, at + 1, @reference.key) }
+  add_shifts(edit curve, @shifts, @reference.key)
   Tuning { inharmonicities, deviations: curve }
 }
 
