@@ -2,7 +2,7 @@
 import ./commands { Change, Query, RaiseChange, RaiseQuery, Refusal }
 import ./line_rules {
   error_line, first_refusal, is_command, is_ignored, is_query, is_raise_command, is_raise_stored,
-  is_stored, number, starts_with_digit,
+  is_shift_command, is_stored, names_note, number, starts_with_digit,
 }
 import ./lines { Line }
 import ./measurements { apply_measurement, interpolate }
@@ -56,6 +56,12 @@ pub fn answer(edit settings: Settings, edit raise: PitchRaise, line: Line) -> Te
     raise.readings[at] == (old raise).readings[at]
       or is_command(line, "newpass")
       or ((is_command(line, "reading") or is_command(line, "forget")) and number(line, 0) == at + 1)
+  }
+
+  // Whatever the line is, a shift stays until another is entered for its note (P10).
+  claim every at in 0..12 {
+    settings.shifts[at] == (old settings).shifts[at]
+      or (is_shift_command(line) and names_note(line, at))
   }
 
   // A query is answered for the key that it names, from the settings at that moment.

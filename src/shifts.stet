@@ -24,9 +24,34 @@ pub fn shift_of(shifts: Shifts, key: Key, reference: ReferenceKey) -> Shift {
 
 // The curve has key k's deviation at index k - 1.
 pub fn add_shifts(edit curve: [i128; 88], shifts: Shifts, reference: ReferenceKey) {
+  claim every at in 0..88 {
+    curve[at] == (old curve)[at] + shift_of(shifts, at + 1, reference)
+  }
+
+  // No shifts move the reference key, or change an octave's stretch.
+  claim curve[reference - 1] == (old curve)[reference - 1]
+  claim every at in 0..76 {
+    curve[at + 12] - curve[at] == (old curve)[at + 12] - (old curve)[at]
+  }
+
+  // With every shift at 0, no key moves (P11).
+  claim if every shift in shifts { shift == 0 } { curve == old curve }
+
   for lowest in 0..12 {
+    invariant every k in 0..88 {
+      is_done = k % 12 < lowest
+      curve[k] == (old curve)[k] + if is_done { shift_of(shifts, k + 1, reference) } else { 0 }
+    }
+
     shift = shift_of(shifts, lowest + 1, reference)
     if shift == 0 { continue }
-    for at in lowest..88 by 12 { curve[at] += shift }
+    for at in lowest..88 by 12 {
+      invariant every k in 0..88 {
+        is_done = k % 12 < lowest or (k % 12 == lowest and k < at)
+        curve[k] == (old curve)[k] + if is_done { shift_of(shifts, k + 1, reference) } else { 0 }
+      }
+
+      curve[at] += shift
+    }
   }
 }
