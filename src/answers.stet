@@ -171,6 +171,15 @@ fn report(settings: Settings, query: Query) -> Text {
     result == "{key} {interpolate(settings.measured, key)}\n"
   }
 
+  claim if succeeds and query is :target(key) {
+    result == target_line(settings.tuning().note(key), settings.reference)
+  }
+
+  claim if succeeds and query is :beats(key) {
+    tuning = settings.tuning()
+    result == beats_line(tuning.note(key), tuning.note(key + 12), settings.reference)
+  }
+
   if settings.measured.is_empty() { fail Refusal.unmeasured }
 
   tuning = settings.tuning()
