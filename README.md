@@ -26,6 +26,26 @@ and 4:2, and narrow as 6:3 and 8:4.
 | `table` | Prints that for all 88 keys. |
 | `beats KEY` | Prints the key, and the four beat rates of the octave above it. |
 
+### Shifting a note
+To smooth an interval by ear, or to set an unequal temperament, shift a note in every octave. Targets,
+beats and pulls all follow the shift.
+
+| Operation | What it does |
+|-|-|
+| `sharpen KEY AMOUNT` | Shifts KEY's note up by AMOUNT, in thousandths of a cent, from 0 to 50000. |
+| `flatten KEY AMOUNT` | Shifts it down by AMOUNT. |
+
+    $ printf 'measure 49 0\nsharpen 40 1500\ntarget 88\n' | tmp/main
+    ok
+    ok
+    88 0 1.500 4189.638
+
+So every C is 1.5 cents higher. A shift replaces its note's last one, and 0 puts the note back.
+
+**The reference key's note doesn't move,** since the reference stays at the pitch that you set. That's
+every A, at start. Its shift is kept, and applies once the reference is on another note. If a
+temperament's list isn't 0 at the reference's note, take that note's cents off all twelve first.
+
 ### Raising a flat piano
 A flat piano that's tuned straight to its targets sags again, so each key is first pulled past its
 target by a share of its error. None of these operations moves a target.
@@ -77,17 +97,20 @@ folder. Then import a module, as in `import piano/tuning/curve`. test/library.sh
 - Whatever the stretches are, the reference key's deviation is zero, the octave below it is divided
   evenly, and all 76 octaves have exactly their stretch (P4).
 - The tuning that's worked out from the settings gives each octave the stretch for its own two keys
-  and the weights row in force there.
+  and the weights row in force there, and the reference key a deviation of zero, whatever the shifts.
+- A key's deviation is R6's plus exactly its note's shift, except that nothing is added on the reference
+  key's note (R17, R18). So with every shift at 0, it's R6's. No shift changes a B.
 - A line gets the first error word that applies, and is accepted if none does. A blank line or a
   comment prints nothing.
-- The settings start as R2 says. An accepted `measure`, `weights`, `ref`, `reading` or `overpull`
-  prints `ok`, stores just what was entered, and leaves everything else alone. `forget` removes just
-  its key's reading, and `newpass` just the readings. No other line changes anything (P9).
+- The settings start as R2 says. An accepted `measure`, `weights`, `ref`, `sharpen`, `flatten`,
+  `reading` or `overpull` prints `ok`, stores just what was entered, and leaves everything else alone.
+  `forget` removes just its key's reading, and `newpass` just the readings. No other line changes
+  anything (P9, P10).
 - The answer to `inharm`, `target` or `beats` starts with the key that was named. The B that's printed
   is R3's, and the cents are the key's deviation, rounded to a thousandth, both from the settings at
   that moment. The rest of a `target` or `beats` line is only tested.
-- No line of a pitch raise changes a measurement, a weights row or the reference, and the answers to
-  the other queries are worked out from those alone (P8).
+- No line of a pitch raise changes a measurement, a weights row, a shift or the reference, and the
+  answers to the other queries are worked out from those alone (P8).
 - A read key's offset is the interval from the reference pitch to its reading, less the interval to its
   target. The first of those is a logarithm, which is only tested.
 - Any other key's offset is R11's, which is never beyond the flattest or the sharpest read key's.
@@ -119,8 +142,9 @@ and the answers' one line at a time. The loops that join them are only tested.
   over 0.001 microcent from a tie (R9).
 - Where the library's beat rates stop being finite.
 - That the reference key prints exactly its pitch (P5), that removing refused lines or swapping
-  measurements or readings changes no answer (P6), and that taking a pitch raise out of a whole
-  session changes no other answer (P8), on generated sessions.
+  measurements or readings changes no answer (P6), that taking a pitch raise out of a whole session
+  changes no other answer (P8), and that shifts which were put back to 0 change no later answer (P11),
+  on generated sessions.
 - The words `usage` and `io` on standard error, and that the lines before a failed read are answered.
 - That real streams which fail are noticed: a full disk, a closed pipe and a socket that's reset.
 - Lines of 100 MB, and a million lines of input.
