@@ -88,47 +88,63 @@ To use them in another Stet program, run `stet add DIR/src piano/tuning` there, 
 folder. Then import a module, as in `import piano/tuning/curve`. test/library.sh calls all five that way.
 
 ## What's proved
-- A measurement is accepted exactly when it's within the limits. It replaces only that key's, and
-  the list stays in order. A refusal leaves the list as it was (P1).
-- A measured key keeps its value, and any other gets R3's, which is never beyond the least or the
-  greatest that was measured (P2).
-- An octave's stretch is the weighted average of the types' ideal stretches, rounded to the nearest
-  microcent with halves away from zero (P3). It's never beyond what the weighted types ask for.
-- Whatever the stretches are, the reference key's deviation is zero, the octave below it is divided
-  evenly, and all 76 octaves have exactly their stretch (P4).
-- The tuning that's worked out from the settings gives each octave the stretch for its own two keys
-  and the weights row in force there, and the reference key a deviation of zero, whatever the shifts.
-- A key's deviation is R6's plus exactly its note's shift, except that nothing is added on the reference
-  key's note (R17, R18). So with every shift at 0, it's R6's. No shift changes a B.
+The proofs cover the whole-number arithmetic, and one line of input at a time. Three gaps apply to all
+the rules below:
+- **No hertz or beat rate is proved,** not even the reference key's. Only B and cents are.
+- **`table` and `pulls` are only tested** to give the same lines as `target` and `pull`.
+- **A whole session is only tested:** that it starts from the starting settings, carries them from line
+  to line, and prints every answer once and in order.
+
+A key's *deviation* is how far its target lies from equal temperament. The numbers in brackets are
+SPEC.md's.
+
+### The tuning
+- A measurement is accepted exactly when it's within the limits. It replaces only that key's, and the
+  list stays in key order. A refusal leaves the list as it was (P1).
+- A measured key keeps its B. Any other key's is on a straight line between its measured neighbours,
+  rounded, or is the nearest one's beyond the outermost. It's never outside the measured values (P2).
+- An octave's stretch is the weighted average of what the four octave types ask for, rounded to a
+  microcent (P3). It lies between the least and the most that the types with any weight ask for.
+- Whatever the shifts, the reference key's deviation is zero, and each of the 76 octaves has exactly
+  the stretch for its two keys and its weights row (P4).
+- Before the shifts, the stretch of the octave below the reference key is spread evenly over its keys.
+- A shift moves every key of its note by exactly its amount, and changes no B. The exception is the
+  reference key's note, which doesn't move. With every shift at 0, no key moves (R17, R18).
+- Every deviation is under 11 octaves.
+- `inharm` and `target` answer with the key that you named and its B, and `target` with its deviation,
+  rounded to a thousandth of a cent. They use the settings at that moment. `beats` answers with the
+  key that you named.
+
+### A pitch raise
+- No line of a pitch raise changes a measurement, a weights row, a shift or the reference. The answers
+  to `inharm`, `target`, `table` and `beats` depend on those alone (P8).
+- A read key's offset is how far its reading lies from its shifted target. Turning the reading's hertz
+  into cents is only tested, and every offset and pull depends on that.
+- Any other key's offset comes from the read keys' on a straight line, as B does. It's never flatter
+  than the flattest of theirs, nor sharper than the sharpest (R11).
+- A pull is its row's share of the offset, rounded, and is cut only if that's more than the limit. It's
+  never beyond the limit, nor on the side of the target where the offset is (P7).
+- `pull` answers with the key that you named, its offset, its pull under its own overpull row, and its
+  deviation plus that pull, each rounded to a thousandth of a cent. The line ends with `limited`
+  exactly when the pull was cut.
+
+### Lines and exit codes
+- A line's words and numbers are read as they're spelled, however long the line is. Only a CR just
+  before the LF is dropped. This is proved for each byte that's added to a line. Finding where lines
+  end is only tested.
 - A line gets the first error word that applies, and is accepted if none does. A blank line or a
   comment prints nothing.
-- The settings start as R2 says. An accepted `measure`, `weights`, `ref`, `sharpen`, `flatten`,
-  `reading` or `overpull` prints `ok`, stores just what was entered, and leaves everything else alone.
-  `forget` removes just its key's reading, and `newpass` just the readings. No other line changes
-  anything (P9, P10).
-- The answer to `inharm`, `target` or `beats` starts with the key that was named. The B that's printed
-  is R3's, and the cents are the key's deviation, rounded to a thousandth, both from the settings at
-  that moment. The rest of a `target` or `beats` line is only tested.
-- No line of a pitch raise changes a measurement, a weights row, a shift or the reference, and the
-  answers to the other queries are worked out from those alone (P8).
-- A read key's offset is the interval from the reference pitch to its reading, less the interval to its
-  target. The first of those is a logarithm, which is only tested.
-- Any other key's offset is R11's, which is never beyond the flattest or the sharpest read key's.
-- A pull is its row's share of the offset, rounded, and is cut just when that's more than the limit.
-  It's never beyond the limit, nor on the side of the target where the offset is (P7).
-- The answer to `pull` has the key that was named, its offset, its pull under the row in force there,
-  and its deviation plus that pull, each rounded to a thousandth of a cent. It ends with `limited`
-  exactly when the pull was cut. Its hertz are only tested.
-- Every deviation is under 11 octaves, and so is small enough to print.
-- Each step of the scanner keeps a line's fields and numbers as its bytes spell them, and drops only
-  a CR that's just before the LF. What it cuts from a very long line can't change the answer.
-- The exit code is 3 exactly when reading the input or writing an answer failed, and no answer is
-  printed after that. It's 2 exactly when there's an argument, and then nothing is read or answered.
-  Otherwise it's 0, and the input was read to its end.
+- The starting settings are those in SPEC.md (R2).
+- An accepted `measure`, `weights`, `ref`, `sharpen`, `flatten`, `reading` or `overpull` prints `ok`,
+  stores just what you entered, and leaves everything else alone. `forget` removes just its key's
+  reading, and `newpass` just the readings. No other line changes anything (P9, P10).
+- The exit code is 3 exactly when reading or writing failed, and no answer is printed after that. It's
+  2 exactly when there's an argument, and then nothing is read or answered. Otherwise it's 0, and the
+  input was read to its end. All this assumes that the program doesn't crash, which isn't proved: see
+  "What's checked at run time".
 
 The claims on lines are stated against src/fields.stet and src/line_rules.stet, which write out the
-spec's words and limits again, apart from the code. The scanner's proofs cover one byte at a time,
-and the answers' one line at a time. The loops that join them are only tested.
+spec's words and limits again, apart from the code.
 
 ## What's only tested
 - That the input is divided at each LF, wherever its chunks end, and that each line's answer is
@@ -150,6 +166,8 @@ and the answers' one line at a time. The loops that join them are only tested.
 - Lines of 100 MB, and a million lines of input.
 
 ## What's checked at run time
+If either of these checks failed, the program would crash. No input is known that makes one fail.
+
 That a frequency or a rate fits in a 64-bit integer is checked each time one is printed, since the
 prover can't follow a float's power of two. A test prints them at the highest pitch, B and deviation,
 where they're still millions of times smaller.
