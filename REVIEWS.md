@@ -34,3 +34,40 @@ Both follow SPEC.md, but could leave a piano mistuned with no warning.
 The other gaps that NOTES.md and README.md name behave as they say, and the owner's tickets have settled
 those that matter: a CR that ends the input, `weights` above key 76, rounding after a pull's limit, and
 beat rates that overflow in the library.
+
+## 2027-01-06, at 5c0c0ab: no bug found
+
+### What was tried
+The code is the same as in the review above. Random sessions seldom land exactly on a tie or a limit, so
+this one built such cases, and checked them against arithmetic written from SPEC.md.
+- 1,000 pulls whose offsets are the last microcent that isn't `limited` and the first that is, sharp and
+  flat, at every PERCENT from 1 to 50 and five limits.
+- Every possible reading of the reference key, against 20, 440 and 5000 Hz: 15 million `pull` lines, of
+  which 14,914 have an offset on a printing tie.
+- 3,788 deviations on or within a microcent of a printing tie, some carried across zero by a shift.
+- P5 at every possible reference pitch, with all twelve notes shifted.
+- Weights of one octave type alone, with every reference key, extreme B and random shifts. That type's
+  rate was `0.00` in all 69,312 octaves.
+- Nine signals, both in the middle of a line and during a blocked write. A stopped program goes on with
+  nothing lost, and a killed one never exits with 0. Neither a writer nor a reader that paused for five
+  and a half minutes lost anything.
+- Empty, huge and non-UTF-8 arguments, and odd environments, including the runtime's own variables.
+- Reach, by tracing a session's system calls. It opens no file or socket. There's one `getrandom` at
+  startup, which the program's own code doesn't ask for.
+
+### For the owner to decide
+All three follow SPEC.md. The two cases in the review above are still open too.
+
+1. **Too few measurements in the treble give narrow octaves, with no warning** (R3). A real piano's B
+   rises there on a curve, and a straight line lies far above it. After `measure 49 700` and
+   `measure 88 20000`, A5 (61) gets a B of 6638 and a target 10.368 cents *flat*, and C8 is 236.300
+   sharp. Adding `measure 61 2000` and `measure 73 5600` makes them 4.359 and 91.236 sharp. Should
+   README.md say to measure at least once in each treble octave, or should B follow a curve?
+2. **An unread key's offset leaves out its own note's shift** (R11, as the ticket asks). Take a piano in
+   equal temperament at 438 Hz. After `measure 49 0`, `reading 49 438000` and `sharpen 40 15000`,
+   `pull 52` gives an offset of -7.887 and a pull of 1.972. The key is really 22.886 cents below its
+   target, and with `reading 52 520873` its pull is 5.722. Should README.md say to read the shifted keys
+   when a pitch raise also changes the temperament?
+3. **Appending the answers to the input file never ends.** `tmp/main < job >> job` reads its own answers,
+   and adds `error unknown` for each. A two-line job grew until it met a 2 MB limit on file size, and
+   then gave `io` and exit code 3. With no limit it would fill the disk. Should that be refused?
