@@ -829,6 +829,160 @@ test "example: the table of an unequal temperament" with scenarios {
   )
 }
 
+test "example: Werckmeister III, as it's listed from C" with scenarios {
+  expect_output(
+    """
+      measure 49 0
+      flatten 40 0
+      flatten 41 9775
+      flatten 42 7820
+      flatten 43 5865
+      flatten 44 9775
+      flatten 45 1955
+      flatten 46 11730
+      flatten 47 3910
+      flatten 48 7820
+      flatten 49 11730
+      flatten 50 3910
+      flatten 51 7820
+      target 40
+      target 42
+      target 44
+      target 46
+      target 49
+      target 56
+      target 1
+      target 88
+
+      """,
+    """
+      ok
+      ok
+      ok
+      ok
+      ok
+      ok
+      ok
+      ok
+      ok
+      ok
+      ok
+      ok
+      ok
+      40 0 11.730 263.404
+      42 0 3.910 294.329
+      44 0 1.955 330.000
+      46 0 0.000 369.994
+      49 0 0.000 440.000
+      56 0 1.955 660.000
+      1 0 0.000 27.500
+      88 0 11.730 4214.468
+
+      """,
+  )
+}
+
+test "example: the reference moves to a shifted note, and shifts lie 100 cents apart"
+    with scenarios {
+  expect_output(
+    """
+      measure 49 0
+      sharpen 40 11730
+      target 52
+      target 49
+      ref 52 526808
+      target 52
+      target 49
+      target 40
+      ref 49 440000
+      target 52
+      target 50
+      sharpen 1 50000
+      flatten 50 50000
+      target 50
+      target 49
+      flatten 85 50000
+      sharpen 2 50000
+      target 50
+      sharpen 37 0
+      target 50
+      target 52
+
+      """,
+    """
+      ok
+      ok
+      52 0 11.730 526.808
+      49 0 0.000 440.000
+      ok
+      52 0 0.000 526.808
+      49 0 -11.730 440.000
+      40 0 0.000 263.404
+      ok
+      52 0 11.730 526.808
+      50 0 0.000 466.164
+      ok
+      ok
+      50 0 -100.000 440.000
+      49 0 0.000 440.000
+      ok
+      ok
+      50 0 100.000 493.883
+      ok
+      50 0 50.000 479.823
+      52 0 11.730 526.808
+
+      """,
+  )
+}
+
+test "example: beats and pulls follow a shift of the reference key's note" with scenarios {
+  expect_output(
+    """
+      measure 37 300
+      measure 73 6000
+      reading 56 650000
+      target 56
+      beats 56
+      beats 49
+      pull 56
+      sharpen 61 20000
+      target 56
+      target 61
+      beats 56
+      beats 49
+      pull 56
+      pull 49
+      sharpen 56 20000
+      target 56
+      beats 56
+      pull 56
+
+      """,
+    """
+      ok
+      ok
+      ok
+      56 3308 12.036 663.854
+      56 19.78 7.29 -72.77 -262.12
+      49 7.64 2.81 -27.81 -99.20
+      56 -36.512 9.128 21.164 667.364
+      ok
+      56 3308 -7.964 656.229
+      61 4100 20.640 890.554
+      56 19.56 7.21 -71.94 -259.11
+      49 7.64 2.81 -27.81 -99.20
+      56 -16.512 4.128 -3.836 657.796
+      49 -16.512 4.128 4.128 441.050
+      ok
+      56 3308 12.036 663.854
+      56 19.78 7.29 -72.77 -262.12
+      56 -36.512 9.128 21.164 667.364
+
+      """,
+  )
+}
+
 test "bytes that aren't UTF-8 are just part of a field" with scenarios {
   bad: [u8; 2] = [0xff, 0]
   expect_output(
