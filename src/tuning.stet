@@ -88,6 +88,17 @@ pub fn Settings.tuning(self) -> Tuning {
   Tuning { inharmonicities, deviations: curve }
 }
 
+// A temperament is its intervals. Whichever key is the reference, the shifts change the interval
+// between any two keys by exactly the difference of their notes' shifts (P12).
+pub proof fn shifts_set_intervals(settings: Settings, from: Key, to: Key) {
+  require not settings.measured.is_empty()
+
+  spec shifted = settings.tuning().deviations
+  spec plain = Settings { ..settings, shifts: [0; 12] }.tuning().deviations
+  claim (shifted[to - 1] - shifted[from - 1]) - (plain[to - 1] - plain[from - 1])
+    == settings.shifts[(to - 1) % 12] - settings.shifts[(from - 1) % 12]
+}
+
 spec fn row_in_force(rows: WeightsRows, at: Int) -> Weights? {
   if not (0 <= at < 88) { return none }
   if rows[at] is some(row) { row } else { row_in_force(rows, at - 1) }

@@ -5,7 +5,10 @@ fn evenly_measured() -> Settings {
   Settings { ..Settings.new(), measured: [Measurement { key: 49, b: 100 }] }
 }
 
-fn Tuning.stretch(self, key: Key) -> i128 { @note(key + 12).deviation - @note(key).deviation }
+// How much wider an interval is than in equal temperament.
+fn Tuning.widening(self, from: Key, to: Key) -> i128 { @note(to).deviation - @note(from).deviation }
+
+fn Tuning.stretch(self, key: Key) -> i128 { @widening(key, key + 12) }
 
 test "the spec's first example" {
   tuning = evenly_measured().tuning()
@@ -49,4 +52,21 @@ test "no shifts move the reference key, or change an octave's stretch" (
   tuning = settings.tuning()
   expect tuning.note(reference).deviation == 0
   for key in 1..=76 { expect tuning.stretch(key) == 1_212_400 }
+}
+
+test "P12: the shifts change every interval by the difference of its notes' shifts" (
+  shifts: Shifts,
+  reference: ReferenceKey,
+) {
+  var settings = evenly_measured()
+  settings.reference.key = reference
+  plain = settings.tuning()
+  settings.shifts = shifts
+  shifted = settings.tuning()
+  for from in 1..=88 {
+    for to in from..=88 {
+      expect shifted.widening(from, to) - plain.widening(from, to)
+        == shifts[(to - 1) % 12] - shifts[(from - 1) % 12]
+    }
+  }
 }
