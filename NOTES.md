@@ -1,17 +1,5 @@
 # Notes
 
-## Open questions about the spec
-- **What should a shift of the reference key's own note do?** The ticket adds a shift to every key of
-  its note, so `sharpen 49 1000` would take A4 off 440 Hz, and so would `sharpen 37 1000`. A `ref` that
-  names a shifted note would miss its pitch too. Rule 1 forbids that, and the ticket doesn't lift it.
-  Holding the reference key alone would break rule 4 in the octaves on either side of it.
-
-  For now, such a shift prints `ok` and is kept, but moves no key until the reference is on another
-  note (R18). The other eleven notes get exactly their own shifts. So a temperament whose list isn't 0
-  at the reference's note has to be entered with that note's cents taken off all twelve. The program
-  could do that subtraction itself, which would keep the temperament's intervals but move the other
-  eleven notes. Or rule 1 could give way. Would you rather have either?
-
 ## Rules that must always hold
 1. My reference key's target is exactly the pitch that I set, whatever else I change (P4, P5). In a
    pitch raise it's pulled past that target like any other key (R15).
@@ -33,6 +21,8 @@
 10. A note's shift stays as I entered it until I enter another for that note, and entering one loses
     no other (P10).
 11. With every shift at 0, every answer is as it would be had I never shifted a note (P11).
+12. Whichever key is the reference, the shifts change the interval between any two keys by exactly
+    the difference of their notes' shifts (P12).
 
 ## Other rules that a user would notice
 - Only a space separates fields. A tab, a byte-order mark or any other byte is part of a field.

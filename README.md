@@ -42,9 +42,10 @@ beats and pulls all follow the shift.
 
 So every C is 1.5 cents higher. A shift replaces its note's last one, and 0 puts the note back.
 
-**The reference key's note doesn't move,** since the reference stays at the pitch that you set. That's
-every A, at start. Its shift is kept, and applies once the reference is on another note. If a
-temperament's list isn't 0 at the reference's note, take that note's cents off all twelve first.
+**Enter a temperament as it's listed,** whichever note its list starts from. The reference key stays at
+the pitch that you set, so its note's shift is taken off all twelve. That note is A, at start, so
+sharpening A lowers the other eleven. The intervals are the same either way, and a note can move by up
+to 100 cents.
 
 ### Raising a flat piano
 A flat piano that's tuned straight to its targets sags again, so each key is first pulled past its
@@ -108,8 +109,9 @@ SPEC.md's.
 - Whatever the shifts, the reference key's deviation is zero, and each of the 76 octaves has exactly
   the stretch for its two keys and its weights row (P4).
 - Before the shifts, the stretch of the octave below the reference key is spread evenly over its keys.
-- A shift moves every key of its note by exactly its amount, and changes no B. The exception is the
-  reference key's note, which doesn't move. With every shift at 0, no key moves (R17, R18).
+- Whichever key is the reference, the shifts change the interval between any two keys by exactly the
+  difference of their notes' shifts (P12). So a key moves by its own note's shift, less that of the
+  reference key's note, and with every shift at 0, no key moves. No shift changes a B (R17, R18).
 - Every deviation is under 11 octaves.
 - `inharm` and `target` answer with the key that you named and its B, and `target` with its deviation,
   rounded to a thousandth of a cent. They use the settings at that moment. `beats` answers with the

@@ -72,11 +72,11 @@ test "an offset or a pull that rounds to zero has no sign" {
 
 test "a new pass needs no reading" { expect last_answer("newpass") == "ok\n" }
 
-test "a shift of the reference key's note is kept until the reference is on another note" {
+test "a shift of the reference key's note lowers the others, and is kept as entered" {
   setup = "measure 49 0\nsharpen {each(1, 49, 85)} 2000\nsharpen 40 1500\n"
   expect last_answer("{setup}target 49") == "49 0 0.000 440.000\n"
   expect last_answer("{setup}target 37") == "37 0 0.000 220.000\n"
-  expect last_answer("{setup}target 40") == "40 0 1.500 261.852\n"
+  expect last_answer("{setup}target 40") == "40 0 -0.500 261.550\n"
   expect last_answer("{setup}reading 49 430000\npull 49") == "49 -39.800 9.950 9.950 442.536\n"
   expect last_answer("{setup}ref 51 493883\ntarget 49") == "49 0 2.000 440.508\n"
 }
@@ -93,19 +93,19 @@ test "a reference on a shifted note is at pitch, and doesn't lose the shift" {
 test "the highest frequency and the fastest beats can be printed" {
   reference = Reference { key: 13, millihertz: 5_000_000 }
   expect target_line(Note { key: 88, b: 30_000, deviation: max_deviation }, reference)
-    == "88 30000 13143.920 754517460.588\n"
+    == "88 30000 13193.920 776626509.770\n"
 
   expect pull_line(
     Note { key: 88, b: 30_000, deviation: max_deviation },
     -1_200_000_000,
     Overpull { percent: 50, limit_cents: 100 },
     reference,
-  ) == "88 -1200.000 100.000 13243.920 799383403.543 limited\n"
+  ) == "88 -1200.000 100.000 13293.920 822807125.202 limited\n"
 
   deviation = each(max_deviation, -max_deviation)
   lower = Note { key: 76, b: 30_000, deviation: -deviation }
   expect beats_line(lower, Note { key: 88, b: 30_000, deviation }, reference)
-    .ends_with(if deviation > 0 { " 3779971712.48\n" } else { " -7768176678.70\n" })
+    .ends_with(if deviation > 0 { " 3890733452.26\n" } else { " -7995801685.58\n" })
 }
 
 // A generated line. Its numbers reach a little past their limits, so some lines are refused.

@@ -11,15 +11,14 @@ pub type Shifts = [Shift; 12]
 
 pub fn note_index(key: Key) -> Int { (key - 1) % 12 }
 
-// Gives what's added to a key's deviation (R17).
+// Gives what's added to a key's deviation (R17, R18).
 //
-// The reference key has to stay at pitch. So its note isn't shifted, and that goes for all of the
-// note's keys, or the octaves beside the reference key would lose their stretch (R18).
-pub fn shift_of(shifts: Shifts, key: Key, reference: ReferenceKey) -> Shift {
-  claim result == if (key - reference) % 12 == 0 { 0 } else { shifts[(key - 1) % 12] }
+// The reference key has to stay at pitch. So its note's shift is taken off all twelve, which leaves
+// the intervals between them as they were entered.
+pub fn shift_of(shifts: Shifts, key: Key, reference: ReferenceKey) -> Int {
+  claim result == shifts[(key - 1) % 12] - shifts[(reference - 1) % 12]
 
-  note = note_index(key)
-  if note == note_index(reference) { 0 } else { shifts[note] }
+  shifts[note_index(key)] - shifts[note_index(reference)]
 }
 
 // The curve has key k's deviation at index k - 1.

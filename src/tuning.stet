@@ -36,9 +36,9 @@ pub fn Settings.new() -> Settings {
   }
 }
 
-// A deviation adds up part of the reference octave's stretch, at most seven whole ones, and a
-// shift.
-pub const max_deviation = 8 * max_stretch + max_shift
+// A deviation adds up part of the reference octave's stretch, at most seven whole ones, and the
+// difference of two shifts.
+pub const max_deviation = 8 * max_stretch + 2 * max_shift
 
 pub data Tuning { inharmonicities: [Inharmonicity; 88], deviations: [i128; 88] }
 
@@ -47,6 +47,12 @@ pub fn Settings.tuning(self) -> Tuning {
   claim every at in 0..88 { result.inharmonicities[at] == interpolate(@measured, at + 1) }
   claim result.deviations[@reference.key - 1] == 0
   claim every deviation in result.deviations { -max_deviation <= deviation <= max_deviation }
+
+  // The shifts are added to a curve that's worked out without them.
+  spec unshifted_curve = deviations(octave_stretches(result.inharmonicities, @rows), @reference.key)
+  claim every at in 0..88 {
+    result.deviations[at] == unshifted_curve[at] + shift_of(@shifts, at + 1, @reference.key)
+  }
 
   // The octave below the reference key is divided evenly, and then each of its keys is shifted.
   claim every i in 0..=12 {
@@ -70,22 +76,33 @@ pub fn Settings.tuning(self) -> Tuning {
   var inharmonicities: [Inharmonicity; 88] = [0; 88]
   for at in 0..88 { inharmonicities[at] = interpolate(@measured, at + 1) }
 
-  var stretches = [0; 76], weights = @rows[0] else never
-  for at in 0..76 {
-    invariant row_in_force(@rows, max(at - 1, 0)) == weights
-    invariant every done in 0..at {
-      row_in_force(@rows, done) is some(row)
-        and is_compromise(stretches[done], inharmonicities[done], inharmonicities[done + 12], row)
-    }
-
-    if @rows[at] is some(row) { weights = row }
-    stretches[at] = octave_stretch(inharmonicities[at], inharmonicities[at + 12], weights)
-  }
-
+  stretches = octave_stretches(inharmonicities, @rows)
   proof deviations_are_bounded(stretches, @reference.key, max_stretch)
   var curve = deviations(stretches, @reference.key)
   add_shifts(edit curve, @shifts, @reference.key)
   Tuning { inharmonicities, deviations: curve }
+}
+
+fn octave_stretches(inharmonicities: [Inharmonicity; 88], rows: WeightsRows) -> [Int; 76] {
+  claim every stretch in result { -max_stretch <= stretch <= max_stretch }
+  claim every at in 0..76 {
+    row_in_force(rows, at) is some(row)
+      and is_compromise(result[at], inharmonicities[at], inharmonicities[at + 12], row)
+  }
+
+  var stretches = [0; 76], weights = rows[0] else never
+  for at in 0..76 {
+    invariant row_in_force(rows, max(at - 1, 0)) == weights
+    invariant every done in 0..at {
+      row_in_force(rows, done) is some(row)
+        and is_compromise(stretches[done], inharmonicities[done], inharmonicities[done + 12], row)
+    }
+
+    if rows[at] is some(row) { weights = row }
+    stretches[at] = octave_stretch(inharmonicities[at], inharmonicities[at + 12], weights)
+  }
+
+  stretches
 }
 
 // A temperament is its intervals. Whichever key is the reference, the shifts change the interval

@@ -36,10 +36,14 @@ test "a shift is added to each key of its note, and changes nothing else" {
   expect settings.tuning() == expected
 }
 
-test "a shift of the reference key's note moves no key" {
-  var settings = evenly_measured()
+test "a shift of the reference key's note moves the other eleven the other way" {
+  var settings = evenly_measured(), expected = settings.tuning()
   settings.shifts[0] = 1_500_000
-  expect settings.tuning() == evenly_measured().tuning()
+  for key in 1..=88 {
+    if (key - 49) % 12 != 0 { expected.deviations[key - 1] -= 1_500_000 }
+  }
+
+  expect settings.tuning() == expected
 }
 
 test "no shifts move the reference key, or change an octave's stretch" (

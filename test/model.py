@@ -91,7 +91,7 @@ class Piano:
         return -rounded(self.stretch(r - 12) * (r - k), 12)
 
     def deviation(self, k):
-        return self.unshifted(k) + (0 if self.reference in keys_of_note(k) else self.shifts[k])
+        return self.unshifted(k) + self.shifts[k] - self.shifts[self.reference]
 
     def partial(self, k, n):
         octaves = Decimal(k - self.reference) / 12 + Decimal(self.deviation(k)) / 1200000000
@@ -233,13 +233,13 @@ def main():
     every_query = "table\n" + "".join(f"beats {key}\n" for key in range(1, 77))
     for low, high in ((20000, 5000000), (5000000, 20000)):
         every_query += f"overpull 1 50 100\nreading 1 {low}\nreading 88 {high}\npulls\n"
-    every_query += "".join(
-        "".join(f"{verb} {key} 50000\n" for key in range(1, 13)) + every_query
-        for verb in ("sharpen", "flatten")
-    )
-    for reference in ("13 5000000", "88 20000"):
+    for reference, millihertz in ((13, 5000000), (88, 20000)):
+        queries = every_query
+        for verb, opposite in (("sharpen", "flatten"), ("flatten", "sharpen")):
+            queries += "".join(f"{verb} {key} 50000\n" for key in range(1, 13)) + every_query
+            queries += f"{opposite} {reference} 50000\n{every_query}"
         for measured in ("1 30000", "76 30000\nmeasure 77 0", "1 0\nmeasure 12 0\nmeasure 13 30000"):
-            check(f"ref {reference}\nmeasure {measured}\nweights 1 0 0 0 100\n{every_query}")
+            check(f"ref {reference} {millihertz}\nmeasure {measured}\nweights 1 0 0 0 100\n{queries}")
 
     rng = random.Random(440)
     for _ in range(250):

@@ -73,7 +73,8 @@ sort answers | uniq -c | sed 's/^ *//' > out
 expect_run 'a million lines of a pitch raise' '0|333333 49 -39.800 9.950 9.950 442.536
 666755 ok|'
 
-# Every note is shifted, and one of the shifts changes before each query.
+# Every note is shifted, and one of the shifts changes before each query. A is the reference's note,
+# so its shift raises C by 50 cents.
 {
   echo 'measure 49 0'
   seq 88 | sed 's/.*/flatten & 50000/'
@@ -81,6 +82,6 @@ expect_run 'a million lines of a pitch raise' '0|333333 49 -39.800 9.950 9.950 4
 } > many
 "$PROGRAM" < many > answers 2> err || code=$?
 sort answers | uniq -c | sed 's/^ *//' > out
-expect_run 'a million lines with shifts' '0|250000 40 0 0.000 261.626
-250000 40 0 1.500 261.852
+expect_run 'a million lines with shifts' '0|250000 40 0 50.000 269.292
+250000 40 0 51.500 269.525
 500089 ok|'
