@@ -6,7 +6,7 @@ import ./line_rules {
 }
 import ./lines { Line }
 import ./measurements { apply_measurement, interpolate }
-import ./offsets { Offset, offset_of, read_offsets }
+import ./offsets { Offset, offset_of, read_offsets, rests_on_suspect }
 import ./pitch { Note, Reference, beat_rates }
 import ./pitch_raise { Overpull, PitchRaise }
 import ./pulls { pull_for }
@@ -87,6 +87,12 @@ pub fn answer(edit settings: Settings, edit raise: PitchRaise, line: Line) -> Te
     tuning = settings.tuning()
     offset = offset_of(read_offsets(raise.readings, tuning, settings.reference), key)
     result == pull_line(tuning.note(key), offset, raise.row(key), settings.reference)
+  }
+
+  // A pull is marked exactly when it rests on a suspect reading (P13).
+  claim if refused is none and is_command(line, "pull") {
+    read = read_offsets(raise.readings, settings.tuning(), settings.reference)
+    result.ends_with(" suspect\n") == rests_on_suspect(read, key)
   }
 
   if line.is_blank_or_comment() { return "" }

@@ -1,3 +1,4 @@
+import ./keyboard { Key }
 import ./lines { Scanner }
 import ./measurements { Measurement }
 
@@ -286,3 +287,37 @@ test "P11: once every shift is back at 0, the answers are as if there had been n
 }
 
 fn without_shifts(steps: [Step]) -> List<Step> { steps.filter(step => step is not :shift(_)) }
+
+data TypedReading { key: Key, is_mistyped: Bool }
+
+// Answers the query for a piano that's 8 cents flat. A mistyped reading has a 0 too many in the
+// bass, and is an octave low in the treble.
+fn pulls_after(readings: [TypedReading], query: Str) -> Text {
+  var script = "measure 49 0\n"
+  for reading in readings {
+    found = nearest_int(438_000.0 * (F64(reading.key - 49) / 12.0).exp2())
+    slip = if reading.key <= 44 { found * 10 } else { found / 2 }
+    script.add("reading {reading.key} {if reading.is_mistyped { slip } else { found }}\n")
+  }
+
+  last_answer(script + query)
+}
+
+test "P13: the marked pulls are just those that change when the mistyped readings are put right" (
+  first: TypedReading,
+  others: List<TypedReading>,
+  key: Key,
+) {
+  typed = [first] + others
+  corrected = typed.map(reading => TypedReading { ..reading, is_mistyped: false })
+  for query in ["pulls", "pull {key}"] {
+    right_answer = pulls_after(corrected, query)
+    expect not right_answer.contains("suspect")
+
+    right_lines = right_answer.lines()
+    for at, line in pulls_after(typed, query).lines() {
+      is_changed = line.trim_suffix(" suspect") != right_lines[at]
+      expect line.ends_with(" suspect") == is_changed
+    }
+  }
+}

@@ -75,6 +75,15 @@ pub fn offset_of(read: ReadOffsets, key: Key) -> Offset {
   }
 }
 
+// Says that the key takes its offset from a reading that's more than 600 cents off (R19). That's
+// its own reading, or if it has none, one with no other reading between them.
+pub spec fn rests_on_suspect(read: ReadOffsets, key: Key) -> Bool {
+  any p in 1..=88 {
+    is_used = p == key or (read[key - 1] is none and is_unread(read, min(p, key), max(p, key)))
+    is_used and read[p - 1] is some(offset) and not (-600_000_000 <= offset <= 600_000_000)
+  }
+}
+
 // Says that no key between these two has a reading.
 spec fn is_unread(read: ReadOffsets, low: Int, high: Int) -> Bool {
   every at in 0..88 {
