@@ -23,6 +23,8 @@
 11. With every shift at 0, every answer is as it would be had I never shifted a note (P11).
 12. Whichever key is the reference, the shifts change the interval between any two keys by exactly
     the difference of their notes' shifts (P12).
+13. A pull is marked `suspect` exactly when it rests on a reading that's more than 600 cents from its
+    target (P13).
 
 ## Other rules that a user would notice
 - Only a space separates fields. A tab, a byte-order mark or any other byte is part of a field.

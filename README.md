@@ -57,7 +57,7 @@ target by a share of its error. None of these operations moves a target.
 | `forget KEY` | Removes that key's reading. |
 | `newpass` | Removes all readings. |
 | `overpull KEY PERCENT LIMIT` | Sets that share, and its limit in cents, from KEY up to the next row. At start it's `25 20`. |
-| `pull KEY` | Prints `KEY OFFSET PULL CENTS HZ`, and then `limited` if the pull was cut to its limit. |
+| `pull KEY` | Prints `KEY OFFSET PULL CENTS HZ`, then `limited` if the pull was cut to its limit, and then `suspect` if it rests on a suspect reading. |
 | `pulls` | Prints that for all 88 keys. |
 
     $ printf 'measure 49 0\nreading 49 430000\npull 49\n' | tmp/main
@@ -67,6 +67,22 @@ target by a share of its error. None of these operations moves a target.
 
 So A4 is 39.8 cents flat, and is to be pulled 9.95 cents past its target, to 442.536 Hz. A key with no
 reading takes its offset from the read keys on either side.
+
+**Don't tune to a line that ends with `suspect`.** It rests on a reading that's more than 600 cents from
+its target, which was probably mistyped. Here A4's lacks a 0, so key 38 is pulled 20 cents and not 2:
+
+    $ printf 'measure 49 0\nreading 37 219000\nreading 49 43800\npull 38\n' | tmp/main
+    ok
+    ok
+    ok
+    38 -340.080 20.000 20.000 235.790 limited suspect
+
+Check that key's reading, or if it has none, the nearest one on each side. In `pulls`, the bad ones are
+the keys that you read whose lines are marked. Enter each again, or `forget` it, since it's used until
+you do. If the readings are right, check `ref` and your measurements, which set the targets.
+
+**A smaller slip isn't caught.** A reading that's off by 600 cents or less gets no mark, such as 348000
+for 438000, or one entered for the next key. So look over the offsets in `pulls` before you start.
 
 ## The library
 These five functions are pure. `Settings.tuning`, in src/tuning.stet, shows how the middle three fit
@@ -127,8 +143,11 @@ SPEC.md's.
 - A pull is its row's share of the offset, rounded, and is cut only if that's more than the limit. It's
   never beyond the limit, nor on the side of the target where the offset is (P7).
 - `pull` answers with the key that you named, its offset, its pull under its own overpull row, and its
-  deviation plus that pull, each rounded to a thousandth of a cent. The line ends with `limited`
+  deviation plus that pull, each rounded to a thousandth of a cent. The line says `limited`
   exactly when the pull was cut.
+- A `pull` line ends with `suspect` exactly when it rests on a reading whose offset is more than 600
+  cents: the key's own, or if it has none, the nearest on either side (P13). So an offset of more than
+  600 cents is always marked.
 
 ### Lines and exit codes
 - A line's words and numbers are read as they're spelled, however long the line is. Only a CR just

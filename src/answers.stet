@@ -6,7 +6,7 @@ import ./line_rules {
 }
 import ./lines { Line }
 import ./measurements { apply_measurement, interpolate }
-import ./offsets { Offset, offset_of, read_offsets, rests_on_suspect }
+import ./offsets { KeyOffset, offset_of, read_offsets, rests_on_suspect }
 import ./pitch { Note, Reference, beat_rates }
 import ./pitch_raise { Overpull, PitchRaise }
 import ./pulls { pull_for }
@@ -209,6 +209,11 @@ fn report_raise(settings: Settings, raise: PitchRaise, query: RaiseQuery) -> Tex
     result == pull_line(tuning.note(key), offset, raise.row(key), settings.reference)
   }
 
+  claim if succeeds and query is :pull(key) {
+    offsets = read_offsets(raise.readings, settings.tuning(), settings.reference)
+    result.ends_with(" suspect\n") == rests_on_suspect(offsets, key)
+  }
+
   if settings.measured.is_empty() { fail Refusal.unmeasured }
   if raise.readings.all(reading => reading is none) { fail Refusal.unread }
 
@@ -237,21 +242,29 @@ fn target_line(note: Note, reference: Reference) -> Text {
   "{note.key} {note.b} {cents} {hertz}\n"
 }
 
-fn pull_line(note: Note, offset: Offset, row: Overpull, reference: Reference) -> Text {
+fn pull_line(note: Note, offset: KeyOffset, row: Overpull, reference: Reference) -> Text {
   require -max_deviation <= note.deviation <= max_deviation
-  spec pulled = pull_for(offset, row)
+  spec pulled = pull_for(offset.microcents, row)
   spec aimed = Int(note.deviation) + pulled.microcents
   claim result.starts_with(
-    "{note.key} {to_cents(offset)} {to_cents(pulled.microcents)} {to_cents(aimed)} "
+    "{note.key} {to_cents(offset.microcents)} {to_cents(pulled.microcents)} {to_cents(aimed)} "
   )
-  claim result.ends_with(" limited\n") == pulled.is_limited
+  claim result.ends_with(" suspect\n") == offset.is_suspect
+  claim result.ends_with(" limited\n") == (pulled.is_limited and not offset.is_suspect)
+  claim result.ends_with(" limited suspect\n") == (pulled.is_limited and offset.is_suspect)
 
-  pull = pull_for(offset, row)
+  pull = pull_for(offset.microcents, row)
   aim = Note { ..note, deviation: note.deviation + pull.microcents }
   cents = to_cents(Int(aim.deviation))
   hertz = to_hertz(aim, reference)
-  mark = if pull.is_limited { " limited" } else { "" }
-  "{note.key} {to_cents(offset)} {to_cents(pull.microcents)} {cents} {hertz}{mark}\n"
+  var text = "{note.key} {to_cents(offset.microcents)} {to_cents(pull.microcents)} {cents} {hertz}"
+  spec last_digit = text.size - 1
+  if pull.is_limited { text.add(" limited") }
+  if offset.is_suspect { text.add(" suspect") }
+
+  // The numbers end with a digit, so they can't be taken for a mark.
+  prove text[last_digit].is_digit()
+  text + "\n"
 }
 
 fn to_hertz(note: Note, reference: Reference) -> Thousandths {

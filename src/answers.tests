@@ -98,10 +98,10 @@ test "the highest frequency and the fastest beats can be printed" {
 
   expect pull_line(
     Note { key: 88, b: 30_000, deviation: max_deviation },
-    -1_200_000_000,
+    KeyOffset { microcents: -1_200_000_000, is_suspect: true },
     Overpull { percent: 50, limit_cents: 100 },
     reference,
-  ) == "88 -1200.000 100.000 13293.920 822807125.202 limited\n"
+  ) == "88 -1200.000 100.000 13293.920 822807125.202 limited suspect\n"
 
   deviation = each(max_deviation, -max_deviation)
   lower = Note { key: 76, b: 30_000, deviation: -deviation }

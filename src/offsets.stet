@@ -15,6 +15,9 @@ pub type Offset = Int where -max_offset <= it <= max_offset
 // The offset of each key that has a reading. Key k is at index k - 1.
 pub type ReadOffsets = [Offset?; 88]
 
+// A key's offset, and whether a reading that it came from is suspect.
+pub data KeyOffset { microcents: Offset, is_suspect: Bool }
+
 // Compares each reading with its key's target (R9).
 //
 // A target is a whole number of microcents from the reference pitch. So only the interval from that
@@ -40,37 +43,42 @@ pub fn read_offsets(readings: Readings, tuning: Tuning, reference: Reference) ->
   offsets
 }
 
-// Gives any key's offset (R11).
-pub fn offset_of(read: ReadOffsets, key: Key) -> Offset {
+// Gives any key's offset (R11, R19).
+pub fn offset_of(read: ReadOffsets, key: Key) -> KeyOffset {
   require any offset in read { offset is not none }
-  claim if read[key - 1] is some(own) { result == own }
+  claim if read[key - 1] is some(own) { result.microcents == own }
 
   // Beyond the outermost read keys, the nearest one's offset holds.
   claim every p in 1..=88 {
     is_beyond = (key < p and is_unread(read, 0, p)) or (p < key and is_unread(read, p, 89))
-    if is_beyond and read[p - 1] is some(nearest) { result == nearest }
+    if is_beyond and read[p - 1] is some(nearest) { result.microcents == nearest }
   }
 
   claim every p in 1..key {
     every q in key + 1..=88 {
       if read[p - 1] is some(low) and read[q - 1] is some(high) and is_unread(read, p, q) {
-        is_rounded(result, low * (q - key) + high * (key - p), q - p)
+        is_rounded(result.microcents, low * (q - key) + high * (key - p), q - p)
       }
     }
   }
 
   // No key is taken to be flatter than all the read keys, nor sharper.
-  claim any other in read { other is some(offset) and offset <= result }
-  claim any other in read { other is some(offset) and offset >= result }
+  claim any other in read { other is some(offset) and offset <= result.microcents }
+  claim any other in read { other is some(offset) and offset >= result.microcents }
+
+  claim result.is_suspect == rests_on_suspect(read, key)
+
+  // However the readings lie, an offset of more than 600 cents never goes unmarked.
+  claim result.is_suspect or -600_000_000 <= result.microcents <= 600_000_000
 
   at = key - 1
-  if read[at] is some(own) { return own }
+  if read[at] is some(own) { return from_reading(own) }
 
   below = read[..at].find_last_where(offset => offset is not none)
   above = read[at..].find_where(offset => offset is not none).map(distance => at + distance)
   match (below, above) {
     (some(p), some(q)) => between(read[p] else never, read[q] else never, at - p, q - at)
-    (some(nearest), none) | (none, some(nearest)) => read[nearest] else never
+    (some(nearest), none) | (none, some(nearest)) => from_reading(read[nearest] else never)
     (none, none) => never
   }
 }
@@ -91,8 +99,18 @@ spec fn is_unread(read: ReadOffsets, low: Int, high: Int) -> Bool {
   }
 }
 
-fn between(below: Offset, above: Offset, keys_down: Key, keys_up: Key) -> Offset {
-  claim min(below, above) <= result <= max(below, above)
+// A reading that's more than half an octave from its target was probably mistyped.
+fn is_suspect(offset: Offset) -> Bool { offset.abs() > 6 * semitone }
 
-  divide_rounded(below * keys_up + above * keys_down, keys_down + keys_up)
+fn from_reading(offset: Offset) -> KeyOffset {
+  KeyOffset { microcents: offset, is_suspect: is_suspect(offset) }
+}
+
+fn between(below: Offset, above: Offset, keys_down: Key, keys_up: Key) -> KeyOffset {
+  claim min(below, above) <= result.microcents <= max(below, above)
+
+  KeyOffset {
+    microcents: divide_rounded(below * keys_up + above * keys_down, keys_down + keys_up),
+    is_suspect: is_suspect(below) or is_suspect(above),
+  }
 }

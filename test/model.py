@@ -53,6 +53,14 @@ def interpolated(values, k):
     return rounded(values[p] * (q - k) + values[q] * (k - p), q - p)
 
 
+def rests_on_suspect(offsets, k):
+    if k in offsets:
+        used = [k]
+    else:
+        used = sorted(key for key in offsets if key < k)[-1:] + sorted(key for key in offsets if key > k)[:1]
+    return any(abs(offsets[key]) > 600 * 10**6 for key in used)
+
+
 def keys_of_note(k):
     return [*range(k, 0, -12), *range(k + 12, 89, 12)]
 
@@ -112,13 +120,15 @@ class Piano:
 
     def pulls(self, keys):
         offsets = {k: self.read_offset(k) for k in self.readings}
-        return [self.pull(k, interpolated(offsets, k)) for k in keys]
+        return [self.pull(k, interpolated(offsets, k), rests_on_suspect(offsets, k)) for k in keys]
 
-    def pull(self, k, offset):
+    def pull(self, k, offset, is_suspect):
         percent, limit = self.overpulls[max(start for start in self.overpulls if start <= k)]
         pull, mark = rounded(-offset * percent, 100), []
         if abs(pull) > limit * 10**6:
             pull, mark = (limit if pull > 0 else -limit) * 10**6, [exactly("limited")]
+        if is_suspect:
+            mark.append(exactly("suspect"))
         hertz = self.partial(k, 1) * 2 ** (Decimal(pull) / 1200000000)
         cents = [in_cents(n) for n in (offset, pull, self.deviation(k) + pull)]
         return [exactly(k)] + cents + [within_r8(hertz, 3, hertz)] + mark
@@ -214,12 +224,16 @@ def random_line(rng):
 
 
 def random_pitch_raise(rng):
-    """Unlike random lines, this has readings near their targets, so few of its pulls are limited."""
+    """Unlike random lines, most of its readings are near their targets. The rest are about 600 cents off."""
     lines = [f"measure {rng.randint(1, 88)} {rng.randint(0, 3000)}" for _ in range(3)]
     for _ in range(4):
         keys = rng.sample(range(1, 89), rng.choice([1, 2, 5, 20]))
         for key in keys:
             cents = 100 * (key - 49) + rng.uniform(-120, 30)
+            lines.append(f"reading {key} {round(440000 * 2 ** (cents / 1200))}")
+        if rng.random() < 0.5:
+            key = rng.randint(13, 76)
+            cents = 100 * (key - 49) + rng.choice([-1, 1]) * rng.uniform(500, 700)
             lines.append(f"reading {key} {round(440000 * 2 ** (cents / 1200))}")
         lines.append(f"overpull {rng.randint(1, 88)} {rng.randint(0, 50)} {rng.randint(0, 100)}")
         lines.append(f"{rng.choice(['sharpen', 'flatten'])} {keys[-1]} {rng.randint(0, 50000)}")
