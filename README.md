@@ -26,6 +26,11 @@ and 4:2, and narrow as 6:3 and 8:4.
 | `table` | Prints that for all 88 keys. |
 | `beats KEY` | Prints the key, and the four beat rates of the octave above it. |
 
+**Measure at least once in each treble octave.** Between measured keys, B is taken from a straight line,
+but a real piano's B rises on a curve, and nothing warns you of the gap. With only `measure 49 700` and
+`measure 88 20000`, key 61's target is 10.368 cents flat. Adding `measure 61 2000` and `measure 73 5600`
+makes it 4.359 cents sharp.
+
 ### Shifting a note
 To smooth an interval by ear, or to set an unequal temperament, shift a note in every octave. Targets,
 beats and pulls all follow the shift.
@@ -68,6 +73,11 @@ target by a share of its error. None of these operations moves a target.
 So A4 is 39.8 cents flat, and is to be pulled 9.95 cents past its target, to 442.536 Hz. A key with no
 reading takes its offset from the read keys on either side.
 
+**When a pitch raise also changes the temperament, read each key that you're to pull.** An unread key's
+offset leaves out its own note's shift, which suits a piano that's already in that temperament. Take one
+in equal temperament at 438 Hz. After `measure 49 0`, `reading 49 438000` and `sharpen 40 15000`, key 52
+is pulled 1.972 cents. With its own `reading 52 520873`, it's pulled 5.722.
+
 **Don't tune to a line that ends with `suspect`.** It rests on a reading that's more than 600 cents from
 its target, which was probably mistyped. Here A4's lacks a 0, so key 38 is pulled 20 cents and not 2:
 
@@ -81,7 +91,7 @@ Check that key's reading, or if it has none, the nearest one on each side. In `p
 the keys that you read whose lines are marked. Enter each again, or `forget` it, since it's used until
 you do. If the readings are right, check `ref` and your measurements, which set the targets.
 
-**A smaller slip isn't caught.** A reading that's off by 600 cents or less gets no mark, such as 348000
+**A smaller slip isn't caught.** A reading within 600 cents of its target gets no mark, such as 348000
 for 438000, or one entered for the next key. So look over the offsets in `pulls` before you start.
 
 ## The library
