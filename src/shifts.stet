@@ -44,13 +44,6 @@ pub fn add_shifts(edit curve: [i128; 88], shifts: Shifts, reference: ReferenceKe
 
     shift = shift_of(shifts, lowest + 1, reference)
     if shift == 0 { continue }
-    for at in lowest..88 by 12 {
-      invariant every k in 0..88 {
-        is_done = k % 12 < lowest or (k % 12 == lowest and k < at)
-        curve[k] == (old curve)[k] + if is_done { shift_of(shifts, k + 1, reference) } else { 0 }
-      }
-
-      curve[at] += shift
-    }
+    for at in lowest..88 by 12 { curve[at] += shift }
   }
 }
