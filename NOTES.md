@@ -3,27 +3,22 @@
 ## Rules that must always hold
 1. My reference key's target is exactly the pitch that I set, whatever else I change (P4, P5). In a
    pitch raise it's pulled past that target like any other key (R15).
-2. A measurement stays as I entered it until I replace it, and entering one loses no other (P1).
+2. A measurement, a reading or a note's shift stays as I entered it until I replace it, and entering
+   one loses no other. A reading also goes when I forget that one or start a new pass (P1, P9, P10).
 3. A key that I didn't measure gets a value in line with the keys that I did, and never one beyond
    them (P2).
 4. Each octave is stretched by the compromise that my weights ask for, to the nearest microcent, and
    the targets keep that stretch in all 76 octaves (P3, P4).
-5. The hertz and the beats that I read are the true ones, rounded, and a positive beat means a wide
+5. Whichever key is the reference, the shifts change the interval between any two keys by exactly
+   the difference of their notes' shifts (P12).
+6. The hertz and the beats that I read are the true ones, rounded, and a positive beat means a wide
    octave (R7, R8).
-6. A line that's refused changes nothing, and the order in which I measure keys, or enter their
+7. A line that's refused changes nothing, and the order in which I measure keys, or enter their
    readings, doesn't matter (P6).
-7. I'm never told to aim a key further from its target than its row's limit, nor on the side of the
+8. A pitch raise never moves my tuning (P8).
+9. I'm never told to aim a key further from its target than its row's limit, nor on the side of the
    target where its offset already puts it (P7).
-8. A pitch raise never moves my tuning: taking out every line of its six commands changes no other
-   answer (P8).
-9. A reading stays as I entered it until I replace it, forget it or start a new pass, and entering or
-   forgetting one loses no other (P9).
-10. A note's shift stays as I entered it until I enter another for that note, and entering one loses
-    no other (P10).
-11. With every shift at 0, every answer is as it would be had I never shifted a note (P11).
-12. Whichever key is the reference, the shifts change the interval between any two keys by exactly
-    the difference of their notes' shifts (P12).
-13. A pull is marked `suspect` exactly when it rests on a reading that's more than 600 cents from its
+10. A pull is marked `suspect` exactly when it rests on a reading that's more than 600 cents from its
     target (P13).
 
 ## Other rules that a user would notice
