@@ -148,3 +148,41 @@ test "example: each kind of refusal in a pitch raise" with scenarios {
       """,
   )
 }
+
+test "example: tabs, a byte-order mark, a late #, huge numbers and a second CR" with scenarios {
+  expect_output(
+    """
+      \u{feff}measure 49 100
+      measure\t49 100
+      measure 49 100\t
+      \t
+         # a comment
+      measure 49 100 # A4
+      measure 000000000000000000000049 000000000000000000000100
+      table # all
+      inharm +49
+      inharm 18446744073709551665
+      measure 49 99999999999999999999999999
+      weights 1 1 1 1 1 1 1 1
+      inharm 49\r\r
+      inharm 49\r
+
+      """,
+    """
+      error unknown
+      error unknown
+      error malformed
+      error unknown
+      error malformed
+      ok
+      error malformed
+      error malformed
+      error range
+      error range
+      error malformed
+      error malformed
+      49 100
+
+      """,
+  )
+}

@@ -95,3 +95,122 @@ test "example: another reference" with scenarios {
       """,
   )
 }
+
+test "example: a half goes away from zero, and a zero has no sign" with scenarios {
+  expect_output(
+    """
+      measure 49 250
+      weights 1 1 0 0 0
+      target 37
+      target 61
+      measure 49 1
+      target 48
+      target 50
+      beats 37
+
+      """,
+    """
+      ok
+      ok
+      37 250 -0.650 219.917
+      61 250 0.650 880.330
+      ok
+      48 1 0.000 415.305
+      50 1 0.000 466.164
+      37 0.00 0.00 -0.02 -0.04
+
+      """,
+  )
+}
+
+test "example: an octave that's tuned to one type doesn't beat in it" with scenarios {
+  expect_output(
+    """
+      measure 49 700
+      measure 61 6000
+      weights 49 100 0 0 0
+      beats 49
+      target 61
+      weights 49 0 7 0 0
+      beats 49
+      target 61
+      weights 49 0 0 1 0
+      beats 49
+      target 61
+      weights 49 0 0 0 100
+      beats 49
+      target 61
+      weights 49 0 0 0 0
+      target 61
+
+      """,
+    """
+      ok
+      ok
+      ok
+      49 0.00 8.52 34.44 87.45
+      61 6000 1.819 880.925
+      ok
+      49 -4.22 0.00 21.48 69.79
+      61 6000 -6.495 876.705
+      ok
+      49 -11.21 -14.10 0.00 40.55
+      61 6000 -20.351 869.716
+      ok
+      49 -20.90 -33.66 -29.78 0.00
+      61 6000 -39.749 860.025
+      error zero
+      61 6000 -39.749 860.025
+
+      """,
+  )
+}
+
+test "example: the lowest and the highest reference key" with scenarios {
+  expect_output(
+    """
+      measure 1 250
+      measure 37 300
+      measure 88 30000
+      weights 61 1 0 0 0
+      ref 13 55000
+      target 1
+      target 7
+      target 13
+      target 88
+      beats 1
+      ref 88 4300000
+      target 88
+      target 82
+      target 76
+      target 1
+      beats 1
+      ref 89 4300000
+      ref 88 5000001
+      target 88
+
+      """,
+    """
+      ok
+      ok
+      ok
+      ok
+      ok
+      1 250 -2.977 27.453
+      7 258 -1.489 38.857
+      13 267 0.000 55.000
+      88 30000 193.323 4680.549
+      1 0.07 0.03 -0.26 -0.92
+      ok
+      88 30000 0.000 4300.000
+      82 26506 -29.893 2988.510
+      76 23012 -59.785 2077.021
+      1 250 -164.441 25.689
+      1 0.07 0.03 -0.25 -0.86
+      error range
+      error range
+      88 30000 0.000 4300.000
+
+      """,
+  )
+}
