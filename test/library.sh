@@ -11,10 +11,11 @@ import piano/tuning/curve { deviations }
 import piano/tuning/keyboard { Key }
 import piano/tuning/measurements { apply_measurement, interpolate }
 import piano/tuning/octaves { octave_stretch }
-import piano/tuning/pitch { Note, Reference, beat_rates }
+import piano/tuning/pitch { Note, Reference, ReferencePitch, beat_rates }
 
 const a3: Key = 37
 const a4: Key = 49
+const concert_pitch: ReferencePitch = 440_000
 
 fn main() {
   (measured, is_allowed) = apply_measurement([], a4, 100)
@@ -24,7 +25,7 @@ fn main() {
   rates = beat_rates(
     Note { key: a3, b, deviation: curve[a3 - 1] },
     Note { key: a4, b, deviation: curve[a4 - 1] },
-    Reference { key: a4, millihertz: 440_000 },
+    Reference { key: a4, millihertz: concert_pitch },
   )
 
   beats = rates.map(rate => rate.to_fixed(2)).join(" ")
