@@ -10,6 +10,15 @@ expect_run() {
   : > out
 }
 
+# Runs the program on the file setup, and then on $2 lines that repeat those in $3. Checks that $4
+# lists how often it gave each answer. $1 names the check.
+expect_counts() {
+  { cat setup; yes "$(printf "$3")" | head -n "$2"; } > many
+  "$PROGRAM" < many > answers 2> err || code=$?
+  sort answers | uniq -c | sed 's/^ *//' > out
+  expect_run "$1" "0|$4|"
+}
+
 # Prints $2 copies of the character $1.
 repeat() { head -c "$2" /dev/zero | tr '\0' "$1"; }
 
@@ -53,35 +62,22 @@ error unknown
 49 100|'
 
 # Every key is measured, and the settings change before each query.
-{
-  seq 88 | sed 's/.*/measure & 100/'
-  yes "$(printf 'measure 88 100\ntarget 37')" | head -n 1000000
-} > many
-"$PROGRAM" < many > answers 2> err || code=$?
-sort answers | uniq -c | sed 's/^ *//' > out
-expect_run 'a million lines' '0|500000 37 100 -1.212 219.846
-500088 ok|'
+seq 88 | sed 's/.*/measure & 100/' > setup
+expect_counts 'a million lines' 1000000 'measure 88 100\ntarget 37' \
+'500000 37 100 -1.212 219.846
+500088 ok'
 
 # Every key has a reading, and one of them changes before each query.
-{
-  echo 'measure 49 0'
-  seq 88 | sed 's/.*/reading & 430000/'
-  yes "$(printf 'forget 88\nreading 88 430000\npull 49')" | head -n 999999
-} > many
-"$PROGRAM" < many > answers 2> err || code=$?
-sort answers | uniq -c | sed 's/^ *//' > out
-expect_run 'a million lines of a pitch raise' '0|333333 49 -39.800 9.950 9.950 442.536
-666755 ok|'
+{ echo 'measure 49 0'; seq 88 | sed 's/.*/reading & 430000/'; } > setup
+expect_counts 'a million lines of a pitch raise' 999999 'forget 88\nreading 88 430000\npull 49' \
+'333333 49 -39.800 9.950 9.950 442.536
+666755 ok'
 
 # Every note is shifted, and one of the shifts changes before each query. A is the reference's note,
 # so its shift raises C by 50 cents.
-{
-  echo 'measure 49 0'
-  seq 88 | sed 's/.*/flatten & 50000/'
-  yes "$(printf 'sharpen 88 1500\ntarget 40\nflatten 4 0\ntarget 40')" | head -n 1000000
-} > many
-"$PROGRAM" < many > answers 2> err || code=$?
-sort answers | uniq -c | sed 's/^ *//' > out
-expect_run 'a million lines with shifts' '0|250000 40 0 50.000 269.292
+{ echo 'measure 49 0'; seq 88 | sed 's/.*/flatten & 50000/'; } > setup
+expect_counts 'a million lines with shifts' 1000000 \
+  'sharpen 88 1500\ntarget 40\nflatten 4 0\ntarget 40' \
+'250000 40 0 50.000 269.292
 250000 40 0 51.500 269.525
-500089 ok|'
+500089 ok'
