@@ -1,8 +1,8 @@
 // Carries out each line, and words its answer.
-import ./commands { Change, Query, RaiseChange, RaiseQuery, Refusal }
+import ./commands { TuningChange, TuningQuery, RaiseChange, RaiseQuery, Refusal }
 import ./line_rules {
   error_line, first_refusal, is_command, is_ignored, is_query, is_raise_command, is_raise_stored,
-  is_shift_command, is_stored, names_note, number, starts_with_digit,
+  is_shift_command, is_tuning_stored, names_note, number, starts_with_digit,
 }
 import ./lines { Line }
 import ./measurements { apply_measurement, interpolate }
@@ -35,7 +35,7 @@ pub fn answer(edit settings: Settings, edit raise: PitchRaise, line: Line) -> Te
   // An accepted change is stored as it was entered, and no other line changes anything.
   spec is_change = refused is none and not is_query(line)
   claim if is_change and not is_raise_command(line) {
-    is_stored(line, old settings, settings)
+    is_tuning_stored(line, old settings, settings)
   } else {
     identical(settings, old settings)
   }
@@ -80,7 +80,7 @@ pub fn answer(edit settings: Settings, edit raise: PitchRaise, line: Line) -> Te
   }
 
   claim if refused is none and is_command(line, "table") {
-    report(settings, :all_targets) returns text and result == text
+    report_tuning(settings, :all_targets) returns text and result == text
   }
 
   claim if refused is none and is_command(line, "pull") {
@@ -107,7 +107,7 @@ fn carry_out(edit settings: Settings, edit raise: PitchRaise, line: Line) -> Tex
     if is_raise_command(line) {
       is_raise_stored(line, old raise, raise)
     } else {
-      is_stored(line, old settings, settings)
+      is_tuning_stored(line, old settings, settings)
     }
   }
 
@@ -124,8 +124,8 @@ fn carry_out(edit settings: Settings, edit raise: PitchRaise, line: Line) -> Tex
   }
 
   // A query's answer is its report. Only a pull's is given the pitch raise (P8).
-  claim if commands.parse(line) returns :query(query) and succeeds {
-    report(settings, query) returns text and result == text
+  claim if commands.parse(line) returns :tuning_query(query) and succeeds {
+    report_tuning(settings, query) returns text and result == text
   }
 
   claim if commands.parse(line) returns :raise_query(query) and succeeds {
@@ -133,11 +133,11 @@ fn carry_out(edit settings: Settings, edit raise: PitchRaise, line: Line) -> Tex
   }
 
   match commands.parse(line) {
-    :change(change) => {
-      apply(edit settings, change)
+    :tuning_change(change) => {
+      apply_to_tuning(edit settings, change)
       "ok\n"
     }
-    :query(query) => report(settings, query)
+    :tuning_query(query) => report_tuning(settings, query)
     :raise_change(change) => {
       apply_to_raise(edit raise, change)
       "ok\n"
@@ -146,7 +146,7 @@ fn carry_out(edit settings: Settings, edit raise: PitchRaise, line: Line) -> Tex
   }
 }
 
-fn apply(edit settings: Settings, change: Change) {
+fn apply_to_tuning(edit settings: Settings, change: TuningChange) {
   match change {
     :measure(key, b) => {
       (measured, is_allowed) = apply_measurement(settings.measured, key, b)
@@ -171,7 +171,7 @@ fn apply_to_raise(edit raise: PitchRaise, change: RaiseChange) {
   }
 }
 
-fn report(settings: Settings, query: Query) -> Text {
+fn report_tuning(settings: Settings, query: TuningQuery) -> Text {
   claim if succeeds { starts_with_digit(result) }
   claim if succeeds and query is :inharm(key) {
     result == "{key} {interpolate(settings.measured, key)}\n"

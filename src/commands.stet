@@ -9,20 +9,21 @@ import ./shifts { Shift }
 // Each name is the word that's printed after `error`. They're in the order in which they apply.
 pub type Refusal = unknown | missing | malformed | range | zero | unmeasured | unread
 
+// A command belongs to the tuning or to the pitch raise, and either changes it or asks about it.
 pub type Command =
-  | change(Change)
-  | query(Query)
+  | tuning_change(TuningChange)
+  | tuning_query(TuningQuery)
   | raise_change(RaiseChange)
   | raise_query(RaiseQuery)
 
 // A measurement's limits are left to `apply_measurement`.
-pub type Change =
+pub type TuningChange =
   | measure(key: Int, b: Int)
   | weights(Key, Weights)
   | reference(Reference)
   | shift(Key, Shift)
 
-pub type Query = inharm(Key) | target(Key) | all_targets | beats(OctaveKey)
+pub type TuningQuery = inharm(Key) | target(Key) | all_targets | beats(OctaveKey)
 
 pub type RaiseChange = reading(Key, Reading) | forget(Key) | new_pass | overpull(Key, Overpull)
 pub type RaiseQuery = pull(Key) | all_pulls
@@ -54,15 +55,15 @@ pub fn parse(line: Line) -> Command {
   for argument in line.arguments { numbers.push(argument else fail Refusal.malformed) }
 
   match verb {
-    :measure => :change(:measure(numbers[0], numbers[1]))
-    :weights => :change(:weights(to_key(numbers[0]), to_weights(numbers[1..])))
-    :reference => :change(:reference(to_reference(numbers[0], numbers[1])))
-    :sharpen => :change(:shift(to_key(numbers[0]), to_shift(numbers[1])))
-    :flatten => :change(:shift(to_key(numbers[0]), -to_shift(numbers[1])))
-    :inharm => :query(:inharm(to_key(numbers[0])))
-    :target => :query(:target(to_key(numbers[0])))
-    :all_targets => :query(:all_targets)
-    :beats => :query(:beats(OctaveKey.of(numbers[0]) else fail Refusal.range))
+    :measure => :tuning_change(:measure(numbers[0], numbers[1]))
+    :weights => :tuning_change(:weights(to_key(numbers[0]), to_weights(numbers[1..])))
+    :reference => :tuning_change(:reference(to_reference(numbers[0], numbers[1])))
+    :sharpen => :tuning_change(:shift(to_key(numbers[0]), to_shift(numbers[1])))
+    :flatten => :tuning_change(:shift(to_key(numbers[0]), -to_shift(numbers[1])))
+    :inharm => :tuning_query(:inharm(to_key(numbers[0])))
+    :target => :tuning_query(:target(to_key(numbers[0])))
+    :all_targets => :tuning_query(:all_targets)
+    :beats => :tuning_query(:beats(OctaveKey.of(numbers[0]) else fail Refusal.range))
     :reading => :raise_change(:reading(to_key(numbers[0]), to_pitch(numbers[1])))
     :forget => :raise_change(:forget(to_key(numbers[0])))
     :new_pass => :raise_change(:new_pass)

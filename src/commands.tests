@@ -7,24 +7,24 @@ fn parse_text(text: Str) -> Command {
 }
 
 test "each command, at the ends of its limits" {
-  expect parse_text("measure 049 100") == :change(:measure(49, 100))
-  expect parse_text("weights 1 0 0 0 1") == :change(:weights(1, [0, 0, 0, 1]))
-  expect parse_text("weights 88 100 3 2 0") == :change(:weights(88, [100, 3, 2, 0]))
+  expect parse_text("measure 049 100") == :tuning_change(:measure(49, 100))
+  expect parse_text("weights 1 0 0 0 1") == :tuning_change(:weights(1, [0, 0, 0, 1]))
+  expect parse_text("weights 88 100 3 2 0") == :tuning_change(:weights(88, [100, 3, 2, 0]))
   expect parse_text("ref 13 20000")
-    == :change(:reference(Reference { key: 13, millihertz: 20_000 }))
+    == :tuning_change(:reference(Reference { key: 13, millihertz: 20_000 }))
   expect parse_text("ref 88 5000000")
-    == :change(:reference(Reference { key: 88, millihertz: 5_000_000 }))
-  expect parse_text("inharm 1") == :query(:inharm(1))
-  expect parse_text("target 88") == :query(:target(88))
-  expect parse_text("table") == :query(:all_targets)
-  expect parse_text("beats 1") == :query(:beats(1))
-  expect parse_text("beats 76") == :query(:beats(76))
+    == :tuning_change(:reference(Reference { key: 88, millihertz: 5_000_000 }))
+  expect parse_text("inharm 1") == :tuning_query(:inharm(1))
+  expect parse_text("target 88") == :tuning_query(:target(88))
+  expect parse_text("table") == :tuning_query(:all_targets)
+  expect parse_text("beats 1") == :tuning_query(:beats(1))
+  expect parse_text("beats 76") == :tuning_query(:beats(76))
 }
 
 test "a shift, at the ends of its limits" {
-  expect parse_text("sharpen 1 50000") == :change(:shift(1, 50_000_000))
-  expect parse_text("flatten 88 50000") == :change(:shift(88, -50_000_000))
-  expect parse_text(each("sharpen 40 0", "flatten 40 0")) == :change(:shift(40, 0))
+  expect parse_text("sharpen 1 50000") == :tuning_change(:shift(1, 50_000_000))
+  expect parse_text("flatten 88 50000") == :tuning_change(:shift(88, -50_000_000))
+  expect parse_text(each("sharpen 40 0", "flatten 40 0")) == :tuning_change(:shift(40, 0))
 }
 
 test "a shift past its limits is out of range" {

@@ -13,15 +13,16 @@ pub spec fn is_ignored(line: Line) -> Bool { line.name.size == 0 or line.name[0]
 
 pub spec fn is_command(line: Line, word: Str) -> Bool { line.name == word.bytes }
 
-pub spec fn is_query(line: Line) -> Bool {
+pub spec fn is_query(line: Line) -> Bool { is_tuning_query(line) or is_raise_query(line) }
+
+spec fn is_tuning_query(line: Line) -> Bool {
   is_command(line, "inharm")
     or is_command(line, "target")
     or is_command(line, "table")
     or is_command(line, "beats")
-    or is_pull_query(line)
 }
 
-spec fn is_pull_query(line: Line) -> Bool { is_command(line, "pull") or is_command(line, "pulls") }
+spec fn is_raise_query(line: Line) -> Bool { is_command(line, "pull") or is_command(line, "pulls") }
 
 pub spec fn is_shift_command(line: Line) -> Bool {
   is_command(line, "sharpen") or is_command(line, "flatten")
@@ -32,7 +33,7 @@ pub spec fn is_raise_command(line: Line) -> Bool {
     or is_command(line, "forget")
     or is_command(line, "newpass")
     or is_command(line, "overpull")
-    or is_pull_query(line)
+    or is_raise_query(line)
 }
 
 // The number in an argument. One that's absent or isn't a number gives -1, which no limit allows.
@@ -51,7 +52,7 @@ pub spec fn first_refusal(line: Line, has_measurement: Bool, readings: Readings)
   if not is_within_limits(line) { return :range }
   if is_command(line, "weights") and every at in 1..=4 { number(line, at) == 0 } { return :zero }
   if is_query(line) and not has_measurement { return :unmeasured }
-  if is_pull_query(line) and every reading in readings { reading is none } { return :unread }
+  if is_raise_query(line) and every reading in readings { reading is none } { return :unread }
   if is_command(line, "forget") and not is_read(readings, number(line, 0)) { return :unread }
   none
 }
@@ -126,7 +127,7 @@ pub spec fn starts_with_digit(text: [u8]) -> Bool { text.size > 0 and '0' <= tex
 
 // Says that the settings hold what an accepted `measure`, `weights`, `ref`, `sharpen` or `flatten`
 // entered, and are otherwise as they were.
-pub spec fn is_stored(line: Line, before: Settings, after: Settings) -> Bool {
+pub spec fn is_tuning_stored(line: Line, before: Settings, after: Settings) -> Bool {
   key = number(line, 0)
   if is_command(line, "measure") {
     is_measurement_stored(key, number(line, 1), before.measured, after.measured)
@@ -143,12 +144,14 @@ pub spec fn is_stored(line: Line, before: Settings, after: Settings) -> Bool {
       and after.measured == before.measured
       and after.rows == before.rows
       and after.reference == before.reference
-  } else {
+  } else if is_command(line, "ref") {
     after.reference.key == key
       and after.reference.millihertz == number(line, 1)
       and after.measured == before.measured
       and after.rows == before.rows
       and after.shifts == before.shifts
+  } else {
+    false
   }
 }
 

@@ -15,7 +15,7 @@ pub fn note_index(key: Key) -> Int { (key - 1) % 12 }
 //
 // The reference key has to stay at pitch. So its note's shift is taken off all twelve, which leaves
 // the intervals between them as they were entered.
-pub fn shift_of(shifts: Shifts, key: Key, reference: ReferenceKey) -> Int {
+pub fn net_shift(shifts: Shifts, key: Key, reference: ReferenceKey) -> Int {
   claim result == shifts[(key - 1) % 12] - shifts[(reference - 1) % 12]
 
   shifts[note_index(key)] - shifts[note_index(reference)]
@@ -24,7 +24,7 @@ pub fn shift_of(shifts: Shifts, key: Key, reference: ReferenceKey) -> Int {
 // The curve has key k's deviation at index k - 1.
 pub fn add_shifts(edit curve: [i128; 88], shifts: Shifts, reference: ReferenceKey) {
   claim every at in 0..88 {
-    curve[at] == (old curve)[at] + shift_of(shifts, at + 1, reference)
+    curve[at] == (old curve)[at] + net_shift(shifts, at + 1, reference)
   }
 
   // No shifts move the reference key, or change an octave's stretch.
@@ -39,10 +39,10 @@ pub fn add_shifts(edit curve: [i128; 88], shifts: Shifts, reference: ReferenceKe
   for lowest in 0..12 {
     invariant every k in 0..88 {
       is_done = k % 12 < lowest
-      curve[k] == (old curve)[k] + if is_done { shift_of(shifts, k + 1, reference) } else { 0 }
+      curve[k] == (old curve)[k] + if is_done { net_shift(shifts, k + 1, reference) } else { 0 }
     }
 
-    shift = shift_of(shifts, lowest + 1, reference)
+    shift = net_shift(shifts, lowest + 1, reference)
     if shift == 0 { continue }
     for at in lowest..88 by 12 { curve[at] += shift }
   }

@@ -5,7 +5,7 @@ import ./measurements { Inharmonicity, Measurements, interpolate }
 import ./octaves { Weights, is_compromise, max_stretch, octave_stretch }
 import ./pitch { Note, Reference }
 import ./rounding { is_rounded }
-import ./shifts { Shifts, add_shifts, max_shift, shift_of }
+import ./shifts { Shifts, add_shifts, max_shift, net_shift }
 
 // Every array here has key k at index k - 1.
 
@@ -51,14 +51,14 @@ pub fn Settings.tuning(self) -> Tuning {
   // The shifts are added to a curve that's worked out without them.
   spec unshifted_curve = deviations(octave_stretches(result.inharmonicities, @rows), @reference.key)
   claim every at in 0..88 {
-    result.deviations[at] == unshifted_curve[at] + shift_of(@shifts, at + 1, @reference.key)
+    result.deviations[at] == unshifted_curve[at] + net_shift(@shifts, at + 1, @reference.key)
   }
 
   // The octave below the reference key is divided evenly, and then each of its keys is shifted.
   claim every i in 0..=12 {
     key = @reference.key - i
     width = -result.deviations[@reference.key - 13]
-    unshifted = result.deviations[key - 1] - shift_of(@shifts, key, @reference.key)
+    unshifted = result.deviations[key - 1] - net_shift(@shifts, key, @reference.key)
     is_rounded(-unshifted, width * i, 12)
   }
 
