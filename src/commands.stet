@@ -2,7 +2,7 @@
 import ./keyboard { Key, OctaveKey, ReferenceKey }
 import ./lines { Line, Number }
 import ./octaves { Weight, Weights }
-import ./pitch { Reference, ReferencePitch }
+import ./pitch { Reference, Pitch }
 import ./pitch_raise { LimitCents, Overpull, Percent, Reading }
 import ./shifts { Shift }
 
@@ -87,9 +87,7 @@ fn to_reference(key: Int, millihertz: Int) -> Reference {
   Reference { key: ReferenceKey.of(key) else fail Refusal.range, millihertz: to_pitch(millihertz) }
 }
 
-fn to_pitch(millihertz: Int) -> ReferencePitch {
-  ReferencePitch.of(millihertz) else fail Refusal.range
-}
+fn to_pitch(millihertz: Int) -> Pitch { Pitch.of(millihertz) else fail Refusal.range }
 
 fn to_shift(millicents: Number) -> Shift { Shift.of(millicents * 1000) else fail Refusal.range }
 

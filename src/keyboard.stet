@@ -7,5 +7,6 @@ pub type Key = Int where 1 <= it <= 88
 // The lower key of an octave.
 pub type OctaveKey = Int where 1 <= it <= 76
 
-// The octave below the reference key sets the temperament, so it has to be on the keyboard.
+// The stretch curve starts from the octave below the reference key, so that has to be on the
+// keyboard.
 pub type ReferenceKey = Int where 13 <= it <= 88

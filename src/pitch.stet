@@ -8,7 +8,11 @@ import ./octaves { Partial, sharpness }
 const microcents_per_semitone = 100_000_000.0
 const microcents_per_octave = 1_200_000_000.0
 
-pub type ReferencePitch = Int where 20_000 <= it <= 5_000_000
+// A first partial that the tuner enters, in millihertz: the reference's, or a reading.
+pub type Pitch = Int where 20_000 <= it <= 5_000_000
+
+// Programs that import the library use this name, so it has to stay.
+pub type ReferencePitch = Pitch
 
 pub data Reference { key: ReferenceKey, millihertz: ReferencePitch }
 
@@ -40,7 +44,7 @@ pub fn beat_rates(lower: Note, upper: Note, reference: Reference) -> [F64; 4] {
 internal const max_interval = 8 * 1_200_000_000
 
 // Returns how far a pitch lies above the reference pitch, to the nearest microcent.
-internal fn microcents_above(millihertz: ReferencePitch, reference: Reference) -> Int {
+internal fn microcents_above(millihertz: Pitch, reference: Reference) -> Int {
   claim -max_interval <= result <= max_interval
 
   octaves = (F64(millihertz) / F64(reference.millihertz)).log2()

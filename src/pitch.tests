@@ -68,7 +68,7 @@ test "no beat rate is finite once either deviation reaches 1,016 octaves" {
   expect finite_rates(1, 0, (1015 * octave, 1015 * octave), lowest) > 0
 }
 
-fn interval(from: ReferencePitch, to: ReferencePitch) -> Int {
+fn interval(from: Pitch, to: Pitch) -> Int {
   microcents_above(to, Reference { key: 49, millihertz: from })
 }
 

@@ -2,12 +2,12 @@
 //
 // This is kept apart from the settings, so that nothing which works out the tuning can see it (P8).
 import ./keyboard { Key }
-import ./pitch { ReferencePitch }
+import ./pitch { Pitch }
 
 // Every array here has key k at index k - 1.
 
 // A key's first partial, in millihertz. It's kept as a pitch, since its target can move (R10).
-pub type Reading = ReferencePitch
+pub type Reading = Pitch
 pub type Readings = [Reading?; 88]
 
 pub type Percent = Int where 0 <= it <= 50

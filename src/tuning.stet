@@ -7,16 +7,15 @@ import ./pitch { Note, Reference }
 import ./rounding { is_rounded }
 import ./shifts { Shifts, add_shifts, max_shift, net_shift }
 
-// Every array here has key k at index k - 1.
-
-// The weights row that starts at each key, if any. One always starts at key 1.
+// The weights row that starts at each key, if any. Key k is at index k - 1, and a row always starts
+// at key 1.
 pub type WeightsRows = [Weights?; 88] where it[0] is not none
 
 pub data Settings {
   measured: Measurements,
   rows: WeightsRows,
   reference: Reference,
-  shifts: Shifts,
+  shifts: Shifts,  // one for each note
 }
 
 // The settings at start (R2).
@@ -40,6 +39,7 @@ pub fn Settings.new() -> Settings {
 // difference of two shifts.
 pub const max_deviation = 8 * max_stretch + 2 * max_shift
 
+// Both arrays have key k at index k - 1.
 pub data Tuning { inharmonicities: [Inharmonicity; 88], deviations: [i128; 88] }
 
 pub fn Settings.tuning(self) -> Tuning {
