@@ -13,6 +13,7 @@ import ./pulls { pull_for }
 import ./rounding { divide_rounded, is_rounded }
 import ./shifts { note_index }
 import ./tuning { Settings, max_deviation }
+import ./units { microcents_per_millicent }
 
 // A Decimal prints all of its places, and has no negative zero.
 type Thousandths = Decimal(3)
@@ -274,7 +275,7 @@ fn to_hertz(note: Note, reference: Reference) -> Thousandths {
 fn to_cents(microcents: Int) -> Thousandths {
   claim is_rounded(result.units, microcents, 1000)
 
-  Thousandths.units(divide_rounded(microcents, 1000))
+  Thousandths.units(divide_rounded(microcents, microcents_per_millicent))
 }
 
 fn beats_line(lower: Note, upper: Note, reference: Reference) -> Text {

@@ -5,6 +5,7 @@ import ./octaves { Weight, Weights }
 import ./pitch { Reference, Pitch }
 import ./pitch_raise { LimitCents, Overpull, Percent, Reading }
 import ./shifts { Shift }
+import ./units { microcents_per_millicent }
 
 // Each name is the word that's printed after `error`. They're in the order in which they apply.
 pub type Refusal = unknown | missing | malformed | range | zero | unmeasured | unread
@@ -89,7 +90,9 @@ fn to_reference(key: Int, millihertz: Int) -> Reference {
 
 fn to_pitch(millihertz: Int) -> Pitch { Pitch.of(millihertz) else fail Refusal.range }
 
-fn to_shift(millicents: Number) -> Shift { Shift.of(millicents * 1000) else fail Refusal.range }
+fn to_shift(millicents: Number) -> Shift {
+  Shift.of(millicents * microcents_per_millicent) else fail Refusal.range
+}
 
 fn to_overpull(percent: Int, limit_cents: Int) -> Overpull {
   Overpull {

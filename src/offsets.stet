@@ -4,11 +4,10 @@ import ./pitch { Reference, max_interval, microcents_above }
 import ./pitch_raise { Readings }
 import ./rounding { divide_rounded, is_rounded }
 import ./tuning { Tuning, max_deviation }
-
-const semitone = 100_000_000
+import ./units { microcents_per_semitone }
 
 // From the reference pitch, it's at most `max_interval` to a reading, and the rest to a target.
-const max_offset = max_interval + 87 * semitone + max_deviation
+const max_offset = max_interval + 87 * microcents_per_semitone + max_deviation
 
 pub type Offset = Int where -max_offset <= it <= max_offset
 
@@ -36,7 +35,7 @@ pub fn read_offsets(readings: Readings, tuning: Tuning, reference: Reference) ->
   var offsets: ReadOffsets = [none; 88]
   for at in 0..88 {
     reading = readings[at] else continue
-    target = (at + 1 - reference.key) * semitone + Int(tuning.deviations[at])
+    target = (at + 1 - reference.key) * microcents_per_semitone + Int(tuning.deviations[at])
     offsets[at] = microcents_above(reading, reference) - target
   }
 
@@ -100,7 +99,7 @@ spec fn is_unread(read: ReadOffsets, low: Int, high: Int) -> Bool {
 }
 
 // A reading that's more than half an octave from its target was probably mistyped.
-fn is_suspect(offset: Offset) -> Bool { offset.abs() > 6 * semitone }
+fn is_suspect(offset: Offset) -> Bool { offset.abs() > 6 * microcents_per_semitone }
 
 fn from_reading(offset: Offset) -> KeyOffset {
   KeyOffset { microcents: offset, is_suspect: is_suspect(offset) }

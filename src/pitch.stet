@@ -4,9 +4,7 @@ pub module
 import ./keyboard { Key, ReferenceKey }
 import ./measurements { Inharmonicity }
 import ./octaves { Partial, sharpness }
-
-const microcents_per_semitone = 100_000_000.0
-const microcents_per_octave = 1_200_000_000.0
+import ./units { microcents_per_octave, microcents_per_semitone }
 
 // A first partial that the tuner enters, in millihertz: the reference's, or a reading.
 pub type Pitch = Int where 20_000 <= it <= 5_000_000
@@ -22,9 +20,9 @@ pub data Note { key: Key, b: Inharmonicity, deviation: i128 }
 // Returns the frequency of partial n. It's in millihertz, and not hertz, so that the reference
 // pitch is a whole number, which a float holds exactly.
 pub fn Note.partial_millihertz(self, n: Partial, reference: Reference) -> F64 {
-  tempered = F64(@key - reference.key) * microcents_per_semitone
+  tempered = F64(@key - reference.key) * F64(microcents_per_semitone)
   microcents = tempered + F64(@deviation) + F64(sharpness(@b, n))
-  F64(n * reference.millihertz) * (microcents / microcents_per_octave).exp2()
+  F64(n * reference.millihertz) * (microcents / F64(microcents_per_octave)).exp2()
 }
 
 // Returns an octave's beats per second, in the order of the types. A positive rate means wide.
@@ -41,13 +39,13 @@ pub fn beat_rates(lower: Note, upper: Note, reference: Reference) -> [F64; 4] {
 }
 
 // The highest pitch that can be entered is 250 times the lowest, which is under eight octaves.
-internal const max_interval = 8 * 1_200_000_000
+internal const max_interval = 8 * microcents_per_octave
 
 // Returns how far a pitch lies above the reference pitch, to the nearest microcent.
 internal fn microcents_above(millihertz: Pitch, reference: Reference) -> Int {
   claim -max_interval <= result <= max_interval
 
   octaves = (F64(millihertz) / F64(reference.millihertz)).log2()
-  (octaves * microcents_per_octave).round().to_int(-max_interval, max_interval)
+  (octaves * F64(microcents_per_octave)).round().to_int(-max_interval, max_interval)
     else panic("the limits keep any two pitches within eight octaves")
 }

@@ -2,11 +2,12 @@
 import ./offsets { Offset }
 import ./pitch_raise { Overpull }
 import ./rounding { divide_rounded, is_rounded }
-
-const microcents_per_cent = 1_000_000
+import ./units { microcents_per_cent }
 
 // No row's limit is above 100 cents.
-pub type PullMicrocents = Int where -100_000_000 <= it <= 100_000_000
+const max_pull = 100 * microcents_per_cent
+
+pub type PullMicrocents = Int where -max_pull <= it <= max_pull
 
 pub data Pull { microcents: PullMicrocents, is_limited: Bool }
 

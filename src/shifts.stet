@@ -1,8 +1,9 @@
 // How far the tuner has moved each of the twelve notes, in every octave.
 import ./keyboard { Key, ReferenceKey }
+import ./units { microcents_per_cent }
 
 // A shift is in microcents, and flat is negative.
-pub const max_shift = 50_000_000
+pub const max_shift = 50 * microcents_per_cent
 
 pub type Shift = Int where -max_shift <= it <= max_shift
 
