@@ -2,7 +2,8 @@
 pub module
 
 import ./keyboard { Key }
-import ./rounding { divide_rounded, is_rounded }
+import ./rounding { is_rounded }
+import ./straight_line { Point, value_between }
 
 // The stiff-string coefficient B, times one million.
 pub type Inharmonicity = Int where 0 <= it <= 30_000
@@ -64,13 +65,7 @@ pub fn interpolate(measured: Measurements, key: Key) -> Inharmonicity {
   at = measured.partition_point(pair => pair.key < key)
   if at == measured.size { return measured[at - 1].b }
   if at == 0 or measured[at].key == key { return measured[at].b }
-  between(measured[at - 1], measured[at], key)
+  value_between(measured[at - 1].point(), measured[at].point(), key)
 }
 
-fn between(below: Measurement, above: Measurement, key: Key) -> Inharmonicity {
-  require below.key < key < above.key
-  claim min(below.b, above.b) <= result <= max(below.b, above.b)
-
-  total = below.b * (above.key - key) + above.b * (key - below.key)
-  divide_rounded(total, above.key - below.key)
-}
+fn Measurement.point(self) -> Point { Point { key: @key, value: @b } }

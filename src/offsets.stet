@@ -2,7 +2,8 @@
 import ./keyboard { Key }
 import ./pitch { Reference, max_interval, microcents_above }
 import ./pitch_raise { Readings }
-import ./rounding { divide_rounded, is_rounded }
+import ./rounding { is_rounded }
+import ./straight_line { Point, value_between }
 import ./tuning { Tuning, max_deviation }
 import ./units { microcents_per_semitone }
 
@@ -76,7 +77,18 @@ pub fn offset_of(read: ReadOffsets, key: Key) -> KeyOffset {
   below = read[..at].find_last_where(offset => offset is not none)
   above = read[at..].find_where(offset => offset is not none).map(distance => at + distance)
   match (below, above) {
-    (some(p), some(q)) => between(read[p] else never, read[q] else never, at - p, q - at)
+    (some(p), some(q)) => {
+      low = read[p] else never
+      high = read[q] else never
+      KeyOffset {
+        microcents: value_between(
+          Point { key: p + 1, value: low },
+          Point { key: q + 1, value: high },
+          key,
+        ),
+        is_suspect: is_suspect(low) or is_suspect(high),
+      }
+    }
     (some(nearest), none) | (none, some(nearest)) => from_reading(read[nearest] else never)
     (none, none) => never
   }
@@ -103,13 +115,4 @@ fn is_suspect(offset: Offset) -> Bool { offset.abs() > 6 * microcents_per_semito
 
 fn from_reading(offset: Offset) -> KeyOffset {
   KeyOffset { microcents: offset, is_suspect: is_suspect(offset) }
-}
-
-fn between(below: Offset, above: Offset, keys_down: Key, keys_up: Key) -> KeyOffset {
-  claim min(below, above) <= result.microcents <= max(below, above)
-
-  KeyOffset {
-    microcents: divide_rounded(below * keys_up + above * keys_down, keys_down + keys_up),
-    is_suspect: is_suspect(below) or is_suspect(above),
-  }
 }
