@@ -5,9 +5,11 @@
 import ./commands { Refusal }
 import ./lines { Line, huge, kept_arguments, kept_name_bytes }
 import ./measurements { Measurements }
-import ./pitch_raise { OverpullRows, PitchRaise, Readings }
+import ./octaves { Weights }
+import ./pitch_raise { Overpull, PitchRaise, Readings }
+import ./rows { Rows }
 import ./shifts { Shifts }
-import ./tuning { Settings, WeightsRows }
+import ./tuning { Settings }
 
 pub spec fn is_ignored(line: Line) -> Bool { line.name.size == 0 or line.name[0] == '#' }
 
@@ -165,7 +167,7 @@ spec fn is_measurement_stored(key: Int, b: Int, before: Measurements, after: Mea
   is_added and is_none_lost and is_none_made_up
 }
 
-spec fn is_row_stored(line: Line, before: WeightsRows, after: WeightsRows) -> Bool {
+spec fn is_row_stored(line: Line, before: Rows<Weights>, after: Rows<Weights>) -> Bool {
   every at in 0..88 {
     if at + 1 == number(line, 0) {
       after[at] is some(row) and every m in 1..=4 { row[m - 1] == number(line, m) }
@@ -195,7 +197,7 @@ pub spec fn is_raise_stored(line: Line, before: PitchRaise, after: PitchRaise) -
   }
 }
 
-spec fn is_overpull_stored(line: Line, before: OverpullRows, after: OverpullRows) -> Bool {
+spec fn is_overpull_stored(line: Line, before: Rows<Overpull>, after: Rows<Overpull>) -> Bool {
   every at in 0..88 {
     if at + 1 == number(line, 0) {
       after[at] is some(row)

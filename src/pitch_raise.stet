@@ -3,11 +3,12 @@
 // This is kept apart from the settings, so that nothing which works out the tuning can see it (P8).
 import ./keyboard { Key }
 import ./pitch { Pitch }
-
-// Every array here has key k at index k - 1.
+import ./rows { Rows, find_row, single_row }
 
 // A key's first partial, in millihertz. It's kept as a pitch, since its target can move (R10).
 pub type Reading = Pitch
+
+// Key k is at index k - 1.
 pub type Readings = [Reading?; 88]
 
 pub type Percent = Int where 0 <= it <= 50
@@ -16,10 +17,7 @@ pub type LimitCents = Int where 0 <= it <= 100
 // A key is pulled past its target by this share of its offset, but never by more than the limit.
 pub data Overpull { percent: Percent, limit_cents: LimitCents }
 
-// The overpull row that starts at each key, if any. One always starts at key 1.
-pub type OverpullRows = [Overpull?; 88] where it[0] is not none
-
-pub data PitchRaise { readings: Readings, rows: OverpullRows }
+pub data PitchRaise { readings: Readings, rows: Rows<Overpull> }
 
 // A pitch raise at start (R2).
 pub fn PitchRaise.new() -> PitchRaise {
@@ -27,9 +25,7 @@ pub fn PitchRaise.new() -> PitchRaise {
   claim result.rows[0] == Overpull { percent: 25, limit_cents: 20 }
   claim every at in 1..88 { result.rows[at] is none }
 
-  var rows: [Overpull?; 88] = [none; 88]
-  rows[0] = Overpull { percent: 25, limit_cents: 20 }
-  PitchRaise { readings: [none; 88], rows }
+  PitchRaise { readings: [none; 88], rows: single_row(Overpull { percent: 25, limit_cents: 20 }) }
 }
 
 // Gives the row with the greatest start key that isn't above this key (R12).
@@ -38,6 +34,5 @@ pub fn PitchRaise.row(self, key: Key) -> Overpull {
     @rows[start] == result and every later in start + 1..key { @rows[later] is none }
   }
 
-  start = @rows[..key].find_last_where(row => row is not none) else never
-  @rows[start] else never
+  find_row(@rows, key).0
 }

@@ -5,15 +5,12 @@ import ./measurements { Inharmonicity, Measurements, interpolate }
 import ./octaves { Weights, is_compromise, max_stretch, octave_stretch }
 import ./pitch { Note, Reference }
 import ./rounding { is_rounded }
+import ./rows { Rows, find_row, row_in_force, single_row }
 import ./shifts { Shifts, add_shifts, max_shift, net_shift }
-
-// The weights row that starts at each key, if any. Key k is at index k - 1, and a row always starts
-// at key 1.
-pub type WeightsRows = [Weights?; 88] where it[0] is not none
 
 pub data Settings {
   measured: Measurements,
-  rows: WeightsRows,
+  rows: Rows<Weights>,
   reference: Reference,
   shifts: Shifts,  // one for each note
 }
@@ -25,11 +22,9 @@ pub fn Settings.new() -> Settings {
   claim result.reference.key == 49 and result.reference.millihertz == 440_000
   claim every shift in result.shifts { shift == 0 }
 
-  var rows: [Weights?; 88] = [none; 88]
-  rows[0] = [1, 1, 1, 0]
   Settings {
     measured: [],
-    rows,
+    rows: single_row<Weights>([1, 1, 1, 0]),
     reference: Reference { key: 49, millihertz: 440_000 },
     shifts: [0; 12],
   }
@@ -83,23 +78,32 @@ pub fn Settings.tuning(self) -> Tuning {
   Tuning { inharmonicities, deviations: curve }
 }
 
-fn octave_stretches(inharmonicities: [Inharmonicity; 88], rows: WeightsRows) -> [Int; 76] {
+fn octave_stretches(inharmonicities: [Inharmonicity; 88], rows: Rows<Weights>) -> [Int; 76] {
   claim every stretch in result { -max_stretch <= stretch <= max_stretch }
   claim every at in 0..76 {
     row_in_force(rows, at) is some(row)
       and is_compromise(result[at], inharmonicities[at], inharmonicities[at + 12], row)
   }
 
-  var stretches = [0; 76], weights = rows[0] else never
-  for at in 0..76 {
-    invariant row_in_force(rows, max(at - 1, 0)) == weights
-    invariant every done in 0..at {
+  // For speed, this goes down a row at a time, and doesn't search again for each octave.
+  var stretches = [0; 76], at = 76
+  while at > 0 {
+    invariant every done in at..76 {
       row_in_force(rows, done) is some(row)
         and is_compromise(stretches[done], inharmonicities[done], inharmonicities[done + 12], row)
     }
 
-    if rows[at] is some(row) { weights = row }
-    stretches[at] = octave_stretch(inharmonicities[at], inharmonicities[at + 12], weights)
+    (weights, start) = find_row(rows, at)
+    loop {
+      invariant every done in at..76 {
+        row_in_force(rows, done) is some(row)
+          and is_compromise(stretches[done], inharmonicities[done], inharmonicities[done + 12], row)
+      }
+
+      at -= 1
+      stretches[at] = octave_stretch(inharmonicities[at], inharmonicities[at + 12], weights)
+      if at < start { break }
+    }
   }
 
   stretches
@@ -114,11 +118,6 @@ pub proof fn shifts_set_intervals(settings: Settings, from: Key, to: Key) {
   spec plain = Settings { ..settings, shifts: [0; 12] }.tuning().deviations
   claim (shifted[to - 1] - shifted[from - 1]) - (plain[to - 1] - plain[from - 1])
     == settings.shifts[(to - 1) % 12] - settings.shifts[(from - 1) % 12]
-}
-
-spec fn row_in_force(rows: WeightsRows, at: Int) -> Weights? {
-  if not (0 <= at < 88) { return none }
-  if rows[at] is some(row) { row } else { row_in_force(rows, at - 1) }
 }
 
 pub fn Tuning.note(self, key: Key) -> Note {
