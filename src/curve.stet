@@ -1,10 +1,11 @@
-// The stretch curve: how far each key lies from equal temperament.
+// The stretch curve: how far each key lies from equal temperament, before any note is shifted.
 pub module
 
 import ./keyboard { ReferenceKey }
 import ./rounding { is_rounded }
 
 // Spreads the octaves' stretches over the keyboard, outward from the reference key (R6, P4).
+// These are the unshifted deviations. A target's deviation also has its note's net shift (R17).
 //
 // Both arrays are in microcents, and have key k at index k - 1. A deviation adds up several
 // stretches, so it takes an i128 to hold it whatever they are.

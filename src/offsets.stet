@@ -23,10 +23,13 @@ pub data KeyOffset { microcents: Offset, is_suspect: Bool }
 // A target is a whole number of microcents from the reference pitch. So only the interval from that
 // pitch to the reading is rounded, and the rest is exact.
 pub fn read_offsets(readings: Readings, tuning: Tuning, reference: Reference) -> ReadOffsets {
-  require every deviation in tuning.deviations { -max_deviation <= deviation <= max_deviation }
+  require every deviation in tuning.shifted_deviations {
+    -max_deviation <= deviation <= max_deviation
+  }
+
   claim every at in 0..88 {
     if readings[at] is some(reading) {
-      target = (at + 1 - reference.key) * 100_000_000 + tuning.deviations[at]
+      target = (at + 1 - reference.key) * 100_000_000 + tuning.shifted_deviations[at]
       result[at] is some(offset) and target + offset == microcents_above(reading, reference)
     } else {
       result[at] is none
@@ -36,7 +39,7 @@ pub fn read_offsets(readings: Readings, tuning: Tuning, reference: Reference) ->
   var offsets: ReadOffsets = [none; 88]
   for at in 0..88 {
     reading = readings[at] else continue
-    target = (at + 1 - reference.key) * microcents_per_semitone + Int(tuning.deviations[at])
+    target = (at + 1 - reference.key) * microcents_per_semitone + Int(tuning.shifted_deviations[at])
     offsets[at] = microcents_above(reading, reference) - target
   }
 

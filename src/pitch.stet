@@ -14,7 +14,8 @@ pub type ReferencePitch = Pitch
 
 pub data Reference { key: ReferenceKey, millihertz: ReferencePitch }
 
-// A key as it's to be tuned. Its deviation from equal temperament is in microcents.
+// A key as it's to be tuned. Its deviation from equal temperament is in microcents, and includes
+// any shift.
 pub data Note { key: Key, b: Inharmonicity, deviation: i128 }
 
 // Returns the frequency of partial n. It's in millihertz, and not hertz, so that the reference

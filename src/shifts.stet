@@ -22,7 +22,7 @@ pub fn net_shift(shifts: Shifts, key: Key, reference: ReferenceKey) -> Int {
   shifts[note_index(key)] - shifts[note_index(reference)]
 }
 
-// The curve has key k's deviation at index k - 1.
+// Turns unshifted deviations into shifted ones. The curve has key k at index k - 1.
 pub fn add_shifts(edit curve: [i128; 88], shifts: Shifts, reference: ReferenceKey) {
   claim every at in 0..88 {
     curve[at] == (old curve)[at] + net_shift(shifts, at + 1, reference)
@@ -37,6 +37,8 @@ pub fn add_shifts(edit curve: [i128; 88], shifts: Shifts, reference: ReferenceKe
   // With every shift at 0, no key moves (P11).
   claim if every shift in shifts { shift == 0 } { curve == old curve }
 
+  // Every query runs this. For speed, it goes note by note, so that a shift is looked up once and
+  // not for each key, and it skips the notes that don't move, which is usually all of them.
   for lowest in 0..12 {
     invariant every k in 0..88 {
       is_done = k % 12 < lowest

@@ -4,7 +4,6 @@ import ./keyboard { Key }
 import ./measurements { Inharmonicity, Measurements, interpolate }
 import ./octaves { Weights, is_compromise, max_stretch, octave_stretch }
 import ./pitch { Note, Reference }
-import ./rounding { is_rounded }
 import ./rows { Rows, find_row, row_in_force, single_row }
 import ./shifts { Shifts, add_shifts, max_shift, net_shift }
 
@@ -35,38 +34,42 @@ pub fn Settings.new() -> Settings {
 pub const max_deviation = 8 * max_stretch + 2 * max_shift
 
 // Both arrays have key k at index k - 1.
-pub data Tuning { inharmonicities: [Inharmonicity; 88], deviations: [i128; 88] }
+pub data Tuning { inharmonicities: [Inharmonicity; 88], shifted_deviations: [i128; 88] }
 
+pub fn Tuning.note(self, key: Key) -> Note {
+  claim result.key == key
+  claim result.b == @inharmonicities[key - 1] and result.deviation == @shifted_deviations[key - 1]
+
+  Note { key, b: @inharmonicities[key - 1], deviation: @shifted_deviations[key - 1] }
+}
+
+// Fills in every key's B, stretches the octaves by them, and then shifts the notes.
 pub fn Settings.tuning(self) -> Tuning {
   require not @measured.is_empty()
   claim every at in 0..88 { result.inharmonicities[at] == interpolate(@measured, at + 1) }
-  claim result.deviations[@reference.key - 1] == 0
-  claim every deviation in result.deviations { -max_deviation <= deviation <= max_deviation }
 
-  // The shifts are added to a curve that's worked out without them.
-  spec unshifted_curve = deviations(octave_stretches(result.inharmonicities, @rows), @reference.key)
+  // Each key lies its net shift away from the stretch curve, which src/curve.stet's claims
+  // describe.
+  spec shifted = result.shifted_deviations
+  spec unshifted = deviations(octave_stretches(result.inharmonicities, @rows), @reference.key)
   claim every at in 0..88 {
-    result.deviations[at] == unshifted_curve[at] + net_shift(@shifts, at + 1, @reference.key)
+    shifted[at] == unshifted[at] + net_shift(@shifts, at + 1, @reference.key)
   }
 
-  // The octave below the reference key is divided evenly, and then each of its keys is shifted.
-  claim every i in 0..=12 {
-    key = @reference.key - i
-    width = -result.deviations[@reference.key - 13]
-    unshifted = result.deviations[key - 1] - net_shift(@shifts, key, @reference.key)
-    is_rounded(-unshifted, width * i, 12)
-  }
-
-  // Each octave is stretched by the last row that starts at or below its lower key.
+  // Whatever the shifts, the reference key is at pitch, and each octave is stretched by the last
+  // row that starts at or below its lower key.
+  claim shifted[@reference.key - 1] == 0
   claim every at in 0..76 {
     row_in_force(@rows, at) is some(weights)
       and is_compromise(
-        result.deviations[at + 12] - result.deviations[at],
+        shifted[at + 12] - shifted[at],
         result.inharmonicities[at],
         result.inharmonicities[at + 12],
         weights,
       )
   }
+
+  claim every deviation in shifted { -max_deviation <= deviation <= max_deviation }
 
   var inharmonicities: [Inharmonicity; 88] = [0; 88]
   for at in 0..88 { inharmonicities[at] = interpolate(@measured, at + 1) }
@@ -75,9 +78,21 @@ pub fn Settings.tuning(self) -> Tuning {
   proof deviations_are_bounded(stretches, @reference.key, max_stretch)
   var curve = deviations(stretches, @reference.key)
   add_shifts(edit curve, @shifts, @reference.key)
-  Tuning { inharmonicities, deviations: curve }
+  Tuning { inharmonicities, shifted_deviations: curve }
 }
 
+// A temperament is its intervals. Whichever key is the reference, the shifts change the interval
+// between any two keys by exactly the difference of their notes' shifts (P12).
+pub proof fn shifts_set_intervals(settings: Settings, from: Key, to: Key) {
+  require not settings.measured.is_empty()
+
+  spec shifted = settings.tuning().shifted_deviations
+  spec plain = Settings { ..settings, shifts: [0; 12] }.tuning().shifted_deviations
+  claim (shifted[to - 1] - shifted[from - 1]) - (plain[to - 1] - plain[from - 1])
+    == settings.shifts[(to - 1) % 12] - settings.shifts[(from - 1) % 12]
+}
+
+// Gives each octave's stretch, with that of the octave above key k at index k - 1 (R5).
 fn octave_stretches(inharmonicities: [Inharmonicity; 88], rows: Rows<Weights>) -> [Int; 76] {
   claim every stretch in result { -max_stretch <= stretch <= max_stretch }
   claim every at in 0..76 {
@@ -107,22 +122,4 @@ fn octave_stretches(inharmonicities: [Inharmonicity; 88], rows: Rows<Weights>) -
   }
 
   stretches
-}
-
-// A temperament is its intervals. Whichever key is the reference, the shifts change the interval
-// between any two keys by exactly the difference of their notes' shifts (P12).
-pub proof fn shifts_set_intervals(settings: Settings, from: Key, to: Key) {
-  require not settings.measured.is_empty()
-
-  spec shifted = settings.tuning().deviations
-  spec plain = Settings { ..settings, shifts: [0; 12] }.tuning().deviations
-  claim (shifted[to - 1] - shifted[from - 1]) - (plain[to - 1] - plain[from - 1])
-    == settings.shifts[(to - 1) % 12] - settings.shifts[(from - 1) % 12]
-}
-
-pub fn Tuning.note(self, key: Key) -> Note {
-  claim result.key == key
-  claim result.b == @inharmonicities[key - 1] and result.deviation == @deviations[key - 1]
-
-  Note { key, b: @inharmonicities[key - 1], deviation: @deviations[key - 1] }
 }

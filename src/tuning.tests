@@ -32,7 +32,7 @@ test "a shift is added to each key of its note, and changes nothing else" {
   var settings = evenly_measured(), expected = settings.tuning()
   shift = each(1_500_000, -1000, max_shift, -max_shift)
   settings.shifts[3] = shift
-  for c in [4, 16, 28, 40, 52, 64, 76, 88] { expected.deviations[c - 1] += shift }
+  for c in [4, 16, 28, 40, 52, 64, 76, 88] { expected.shifted_deviations[c - 1] += shift }
   expect settings.tuning() == expected
 }
 
@@ -40,7 +40,7 @@ test "a shift of the reference key's note moves the other eleven the other way" 
   var settings = evenly_measured(), expected = settings.tuning()
   settings.shifts[0] = 1_500_000
   for key in 1..=88 {
-    if (key - 49) % 12 != 0 { expected.deviations[key - 1] -= 1_500_000 }
+    if (key - 49) % 12 != 0 { expected.shifted_deviations[key - 1] -= 1_500_000 }
   }
 
   expect settings.tuning() == expected
