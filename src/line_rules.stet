@@ -2,7 +2,7 @@
 //
 // The words and limits are written out again on purpose. If they came from the code, one slip would
 // change both the code and the claims that check it.
-import ./commands { Refusal }
+import ./commands { RaiseQuery, Refusal, TuningQuery }
 import ./lines { Line, huge, kept_arguments, kept_name_bytes }
 import ./measurements { Measurements }
 import ./octaves { Weights }
@@ -13,7 +13,7 @@ import ./tuning { Settings }
 
 pub spec fn is_ignored(line: Line) -> Bool { line.name.size == 0 or line.name[0] == '#' }
 
-pub spec fn is_command(line: Line, word: Str) -> Bool { line.name == word.bytes }
+spec fn is_command(line: Line, word: Str) -> Bool { line.name == word.bytes }
 
 pub spec fn is_query(line: Line) -> Bool { is_tuning_query(line) or is_raise_query(line) }
 
@@ -26,7 +26,7 @@ spec fn is_tuning_query(line: Line) -> Bool {
 
 spec fn is_raise_query(line: Line) -> Bool { is_command(line, "pull") or is_command(line, "pulls") }
 
-pub spec fn is_shift_command(line: Line) -> Bool {
+spec fn is_shift_command(line: Line) -> Bool {
   is_command(line, "sharpen") or is_command(line, "flatten")
 }
 
@@ -39,8 +39,24 @@ pub spec fn is_raise_command(line: Line) -> Bool {
 }
 
 // The number in an argument. One that's absent or isn't a number gives -1, which no limit allows.
-pub spec fn number(line: Line, at: Int) -> Int {
+spec fn number(line: Line, at: Int) -> Int {
   if 0 <= at < line.arguments.size and line.arguments[at] is some(value) { value } else { -1 }
+}
+
+// The query of the tuning that a line makes, if its key is within the limits.
+pub spec fn tuning_query_of(line: Line) -> TuningQuery? {
+  key = number(line, 0)
+  if is_command(line, "inharm") and 1 <= key <= 88 { return :inharm(key) }
+  if is_command(line, "target") and 1 <= key <= 88 { return :target(key) }
+  if is_command(line, "beats") and 1 <= key <= 76 { return :beats(key) }
+  if is_command(line, "table") { :all_targets } else { none }
+}
+
+// The same, of the pitch raise.
+pub spec fn raise_query_of(line: Line) -> RaiseQuery? {
+  key = number(line, 0)
+  if is_command(line, "pull") and 1 <= key <= 88 { return :pull(key) }
+  if is_command(line, "pulls") { :all_pulls } else { none }
 }
 
 // The first of the failures that applies, or none if the line has to be accepted.
@@ -185,7 +201,7 @@ spec fn is_shift_stored(line: Line, before: Shifts, after: Shifts) -> Bool {
 }
 
 // Says that the line's key is a whole number of octaves from the lowest key of this note.
-pub spec fn names_note(line: Line, at: Int) -> Bool { (number(line, 0) - (at + 1)) % 12 == 0 }
+spec fn names_note(line: Line, at: Int) -> Bool { (number(line, 0) - (at + 1)) % 12 == 0 }
 
 // Says that the pitch raise holds what one of its accepted changes entered, and is otherwise as it
 // was.
@@ -219,5 +235,28 @@ spec fn are_readings_stored(line: Line, before: Readings, after: Readings) -> Bo
     } else {
       after[at] == before[at]
     }
+  }
+}
+
+// Says that each measurement stays, unless the line measures its key again.
+pub spec fn keeps_measurements(line: Line, before: Measurements, after: Measurements) -> Bool {
+  every pair in before {
+    after.has(pair) or (is_command(line, "measure") and number(line, 0) == pair.key)
+  }
+}
+
+// Says that each reading stays, unless the line names its key or starts a new pass (P9).
+pub spec fn keeps_readings(line: Line, before: Readings, after: Readings) -> Bool {
+  every at in 0..88 {
+    after[at] == before[at]
+      or is_command(line, "newpass")
+      or ((is_command(line, "reading") or is_command(line, "forget")) and number(line, 0) == at + 1)
+  }
+}
+
+// Says that each shift stays, unless the line enters another for its note (P10).
+pub spec fn keeps_shifts(line: Line, before: Shifts, after: Shifts) -> Bool {
+  every at in 0..12 {
+    after[at] == before[at] or (is_shift_command(line) and names_note(line, at))
   }
 }
