@@ -23,10 +23,8 @@
 
 ## Other rules that a user would notice
 - Only a space separates fields. A tab, a byte-order mark or any other byte is part of a field.
-- A `#` starts a comment only at the start of a line, so `table # all` is `error malformed`.
 - A CR at the very end of the input is kept, so a last line `inharm 49<CR>` with no LF is
   `error malformed`.
-- `weights` accepts keys 77 to 88. No octave starts there, so such a row has no effect.
 - A row's limit holds for the pull itself. CENTS and HZ are rounded afterward, so they can lie up to
   half of their last place beyond it: 20 cents above 440 Hz is 445.11255, which prints as 445.113.
 - A line is answered as soon as its LF arrives, so another program can hold a dialogue with this one.

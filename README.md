@@ -1,26 +1,64 @@
 # Stretch tuning calculator
 
-From the inharmonicity of a few keys of a piano, this works out a target pitch for every key and the
-beats to listen for in each octave. For a piano that's flat, it also says how far past its target to
-pull each key. SPEC.md has the exact rules.
+A piano's strings are stiff, so their partials lie sharp, and its octaves have to be tuned a little
+wide to sound right. You measure a few keys, and this program works out a target pitch for all 88, and
+the beats to listen for in each octave. It can also set a temperament, and plan a pitch raise for a
+piano that's flat. SPEC.md has the exact rules.
 
-## Running it
-`stet build` writes the program to tmp/main. It takes no arguments, and answers one operation on
-each line of standard input:
+## Tuning a piano
+`stet build` writes the program to tmp/main. It takes no arguments, and answers one operation on each
+line of standard input. Keys are numbered from 1 (A0) to 88 (C8), so A4 is 49.
 
-    $ printf 'measure 49 100\ntarget 37\nbeats 37\n' | tmp/main
+First measure some keys' **B**, with a tuning device or app. B is the inharmonicity coefficient, which
+says how sharp a string's partials lie. Enter it in millionths, so 0.00075 is 750. This piano, whose
+values are made up, was measured at every A:
+
+    $ tmp/main <<'END'
+    measure 1 250
+    measure 13 110
+    measure 25 130
+    measure 37 300
+    measure 49 750
+    measure 61 2100
+    measure 73 6000
+    measure 85 16000
+    # From A5 up, tune pure 2:1 octaves.
+    weights 61 1 0 0 0
+    target 37
+    target 49
+    target 88
+    beats 37
+    beats 61
+    END
     ok
-    37 100 -1.212 219.846
-    37 0.24 0.09 -0.86 -3.00
+    ok
+    ok
+    ok
+    ok
+    ok
+    ok
+    ok
+    ok
+    37 300 -2.208 219.720
+    49 750 0.000 440.000
+    88 16000 38.161 4279.304
+    37 0.36 0.13 -1.29 -4.52
+    61 0.00 -12.89 -52.50 -134.61
 
-So A3 is to be 1.212 cents flat, at 219.846 Hz. Its octave with A4 then beats slightly wide as 2:1
-and 4:2, and narrow as 6:3 and 8:4.
+A `target` line gives the key, its B, its *deviation* from equal temperament in cents, and its pitch in
+hertz. So A3 (37) is to be 2.208 cents flat, at 219.720 Hz, and A4 stays at 440 Hz.
+
+A `beats` line gives the beats per second of the octave above a key, for four **octave types**: 2:1,
+4:2, 6:3 and 8:4. In 4:2, you listen to the lower key's fourth partial against the upper key's second,
+and so on. A positive rate means wide. So A3 to A4 is slightly wide as 2:1 and 4:2, and narrow as 6:3
+and 8:4. No octave can be pure in all four, so `weights` says how much each counts. At start the
+weights are `1 1 1 0`.
 
 | Operation | What it does |
 |-|-|
-| `measure KEY B` | Records a key's inharmonicity, in millionths. Keys are 1 (A0) to 88 (C8). |
-| `weights KEY W1 W2 W3 W4` | Weighs the octave types 2:1, 4:2, 6:3 and 8:4, from KEY up to the next row. |
-| `ref KEY MHZ` | Sets the reference key, and its pitch in thousandths of a hertz. |
+| `measure KEY B` | Records a key's inharmonicity, in millionths. |
+| `weights KEY W1 W2 W3 W4` | Weighs the octave types 2:1, 4:2, 6:3 and 8:4, from KEY up to the next row. No octave starts above key 76, so a row there has no effect. |
+| `ref KEY MHZ` | Sets the reference key, and its pitch in thousandths of a hertz. At start it's `49 440000`. |
 | `inharm KEY` | Prints `KEY B`. |
 | `target KEY` | Prints `KEY B CENTS HZ`. |
 | `table` | Prints that for all 88 keys. |
@@ -30,6 +68,19 @@ and 4:2, and narrow as 6:3 and 8:4.
 but a real piano's B rises on a curve, and nothing warns you of the gap. With only `measure 49 700` and
 `measure 88 20000`, key 61's target is 10.368 cents flat. Adding `measure 61 2000` and `measure 73 5600`
 makes it 4.359 cents sharp.
+
+### When a line is refused
+A refused line prints `error` and one word. It changes nothing, and the program goes on to the next.
+
+| Word | What's wrong |
+|-|-|
+| `unknown` | There's no such operation. They're all in lower case. |
+| `missing` | The line has too few numbers. |
+| `malformed` | It has too many fields, or one that isn't just digits, such as `-1` or `430.5`. A `#` comment needs a line of its own. |
+| `range` | A number is outside SPEC.md's limits. |
+| `zero` | All four weights are 0. |
+| `unmeasured` | You asked a question before measuring any key. |
+| `unread` | You asked for a pull before entering any reading, or tried to forget a reading that isn't there. |
 
 ### Shifting a note
 To smooth an interval by ear, or to set an unequal temperament, shift a note in every octave. Targets,
@@ -114,95 +165,47 @@ note is 1,016 octaves sharp, no rate is finite. The driver's deviations stay und
 To use them in another Stet program, run `stet add DIR/src piano/tuning` there, where DIR is this
 folder. Then import a module, as in `import piano/tuning/curve`. test/library.sh calls all five that way.
 
-## What's proved
-The proofs cover the whole-number arithmetic, and one line of input at a time. Three gaps apply to all
-the rules below:
-- **No hertz or beat rate is proved,** not even the reference key's. Only B and cents are.
-- **`table` and `pulls` are only tested** to give the same lines as `target` and `pull`.
-- **A whole session is only tested:** that it starts from the starting settings, carries them from line
-  to line, and prints every answer once and in order.
+## What's proved and what's only tested
+The proofs cover the whole-number arithmetic, which is B and cents, and one line of input at a time.
+**No hertz or beat rate is proved,** not even the reference key's. The numbers in brackets are SPEC.md's.
 
-A key's *deviation* is how far its target lies from equal temperament. The numbers in brackets are
-SPEC.md's.
+These are proved:
+- **B.** A measured key keeps its B. Any other key's is on a straight line between its measured
+  neighbours, or is the nearest one's beyond the outermost (P1, P2).
+- **Octaves.** The reference key's deviation is zero. Every octave is stretched by the weighted average
+  of what the four types ask for, to the nearest microcent, whatever the shifts (P3, P4).
+- **Shifts.** They change the interval between any two keys by exactly the difference of their notes'
+  shifts, whichever key is the reference (P12).
+- **Pulls.** An unread key's offset is filled in as B is. A pull is its row's share of the offset, and
+  is never beyond the limit, nor on the offset's side of the target (P7). `pull` says `limited` exactly
+  when it was cut, and `suspect` exactly when it rests on an offset of more than 600 cents (P13).
+- **Answers.** `inharm`, `target` and `pull` give those values for the key that you named, from the
+  settings at that moment. No line of a pitch raise changes the tuning (P8).
+- **Lines.** A line's words and numbers are read as they're spelled, and it gets the first error word
+  that applies. An accepted change stores just what you entered, and no other line changes anything (P9, P10).
+- **Exit codes.** Unless the program crashes, it exits with 2 exactly when there's an argument, with 3
+  exactly when reading or writing failed, and otherwise with 0, having read all the input.
 
-### The tuning
-- A measurement is accepted exactly when it's within the limits. It replaces only that key's, and the
-  list stays in key order. A refusal leaves the list as it was (P1).
-- A measured key keeps its B. Any other key's is on a straight line between its measured neighbours,
-  rounded, or is the nearest one's beyond the outermost. It's never outside the measured values (P2).
-- An octave's stretch is the weighted average of what the four octave types ask for, rounded to a
-  microcent (P3). It lies between the least and the most that the types with any weight ask for.
-- Whatever the shifts, the reference key's deviation is zero, and each of the 76 octaves has exactly
-  the stretch for its two keys and its weights row (P4).
-- Before the shifts, the stretch of the octave below the reference key is spread evenly over its keys.
-- Whichever key is the reference, the shifts change the interval between any two keys by exactly the
-  difference of their notes' shifts (P12). So a key moves by its own note's shift, less that of the
-  reference key's note, and with every shift at 0, no key moves. No shift changes a B (R17, R18).
-- Every deviation is under 11 octaves.
-- `inharm` and `target` answer with the key that you named and its B, and `target` with its deviation,
-  rounded to a thousandth of a cent. They use the settings at that moment. `beats` answers with the
-  key that you named.
+These are only tested:
+- Hertz and beat rates are right, and the reference key prints exactly its pitch (P5). test/model.py
+  compares whole sessions with a 50-digit model.
+- A reading's hertz are turned into the right cents. Every offset, pull and mark depends on that.
+- `table` and `pulls` give the same lines as `target` and `pull`, and decimals are written out rightly.
+- A session starts from the starting settings, is divided at each LF, carries its settings from line to
+  line, and prints every answer once and in order. P6, P8 and P11 are tried on generated sessions.
+- Streams that fail are noticed and reported, and lines of 100 MB or a million lines are answered.
+- The library's beat rates are finite as far as is said above.
 
-### A pitch raise
-- No line of a pitch raise changes a measurement, a weights row, a shift or the reference. The answers
-  to `inharm`, `target`, `table` and `beats` depend on those alone (P8).
-- A read key's offset is how far its reading lies from its shifted target. Turning the reading's hertz
-  into cents is only tested, and every offset and pull depends on that.
-- Any other key's offset comes from the read keys' on a straight line, as B does. It's never flatter
-  than the flattest of theirs, nor sharper than the sharpest (R11).
-- A pull is its row's share of the offset, rounded, and is cut only if that's more than the limit. It's
-  never beyond the limit, nor on the side of the target where the offset is (P7).
-- `pull` answers with the key that you named, its offset, its pull under its own overpull row, and its
-  deviation plus that pull, each rounded to a thousandth of a cent. The line says `limited`
-  exactly when the pull was cut.
-- A `pull` line ends with `suspect` exactly when it rests on a reading whose offset is more than 600
-  cents: the key's own, or if it has none, the nearest on either side (P13). So an offset of more than
-  600 cents is always marked.
+Two things are checked on every call, since the prover can't follow floating point: that a printed
+frequency or rate fits in a 64-bit integer, and that a reading is within eight octaves of the reference
+pitch. If either failed, the program would crash. Tests try the extremes, and no known input fails.
 
-### Lines and exit codes
-- A line's words and numbers are read as they're spelled, however long the line is. Only a CR just
-  before the LF is dropped. This is proved for each byte that's added to a line. Finding where lines
-  end is only tested.
-- A line gets the first error word that applies, and is accepted if none does. A blank line or a
-  comment prints nothing.
-- The starting settings are those in SPEC.md (R2).
-- An accepted `measure`, `weights`, `ref`, `sharpen`, `flatten`, `reading` or `overpull` prints `ok`,
-  stores just what you entered, and leaves everything else alone. `forget` removes just its key's
-  reading, and `newpass` just the readings. No other line changes anything (P9, P10).
-- The exit code is 3 exactly when reading or writing failed, and no answer is printed after that. It's
-  2 exactly when there's an argument, and then nothing is read or answered. Otherwise it's 0, and the
-  input was read to its end. All this assumes that the program doesn't crash, which isn't proved: see
-  "What's checked at run time".
+## Working on it
+Run `stet prove`, and then `stet test --scripts`. A line goes from src/lines.stet through
+src/commands.stet to src/answers.stet, which hands it to src/changes.stet or src/queries.stet.
 
-The claims on lines are stated against src/fields.stet and src/line_rules.stet, which write out the
-spec's words and limits again, apart from the code.
+The tests of x.stet are in x.tests. Whole sessions are in src/cases/, by subject, and generated ones in
+src/generated/. The scripts in test/ run the built program, and test/readme.py runs this page's examples.
 
-## What's only tested
-- That the input is divided at each LF, wherever its chunks end, and that each line's answer is
-  printed once and in order.
-- That `table` is the 88 `target` lines and `pulls` the 88 `pull` lines, and how a number with
-  decimals is written out.
-- Hertz and beat rates, including that they follow the reference that was set, and that a `pull`
-  line's hertz follow its pull. test/model.py compares whole sessions with a 50-digit model, to R8's
-  bounds.
-- The interval from the reference pitch to a reading, including that it's rounded the right way just
-  over 0.001 microcent from a tie (R9).
-- Where the library's beat rates stop being finite.
-- That the reference key prints exactly its pitch (P5), that removing refused lines or swapping
-  measurements or readings changes no answer (P6), that taking a pitch raise out of a whole session
-  changes no other answer (P8), and that shifts which were put back to 0 change no later answer (P11),
-  on generated sessions.
-- The words `usage` and `io` on standard error, and that the lines before a failed read are answered.
-- That real streams which fail are noticed: a full disk, a closed pipe and a socket that's reset.
-- Lines of 100 MB, and a million lines of input.
-
-## What's checked at run time
-If either of these checks failed, the program would crash. No input is known that makes one fail.
-
-That a frequency or a rate fits in a 64-bit integer is checked each time one is printed, since the
-prover can't follow a float's power of two. A test prints them at the highest pitch, B and deviation,
-where they're still millions of times smaller.
-
-That a reading is within eight octaves of the reference pitch is checked each time its offset is
-worked out, since the prover can't follow a logarithm either. A test tries the two pitches that are
-furthest apart.
+Spec functions, the numbers in claims, src/line_rules.stet, src/fields.stet and test/model.py repeat the
+code on purpose. Keep them apart from it, so that one slip can't change both.
