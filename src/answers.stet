@@ -54,21 +54,20 @@ pub fn answer(edit settings: Settings, edit raise: PitchRaise, line: Line) -> Te
   }
 
   if line.is_blank_or_comment() { return "" }
+  carry_out(edit settings, edit raise, line) catch refusal { "error {refusal.name}\n" }
+}
 
-  {
-    match commands.parse(line) {
-      :tuning_change(change) => {
-        apply_to_tuning(edit settings, change)
-        "ok\n"
-      }
-      :tuning_query(query) => report_tuning(settings, query)
-      :raise_change(change) => {
-        apply_to_raise(edit raise, change)
-        "ok\n"
-      }
-      :raise_query(query) => report_raise(settings, raise, query)
+fn carry_out(edit settings: Settings, edit raise: PitchRaise, line: Line) -> Text {
+  match commands.parse(line) {
+    :tuning_change(change) => {
+      apply_to_tuning(edit settings, change)
+      "ok\n"
     }
-  } catch refusal {
-    "error {refusal.name}\n"
+    :tuning_query(query) => report_tuning(settings, query)
+    :raise_change(change) => {
+      apply_to_raise(edit raise, change)
+      "ok\n"
+    }
+    :raise_query(query) => report_raise(settings, raise, query)
   }
 }
