@@ -58,6 +58,11 @@ pub fn answer(edit settings: Settings, edit raise: PitchRaise, line: Line) -> Te
 }
 
 fn carry_out(edit settings: Settings, edit raise: PitchRaise, line: Line) -> Text {
+  // These say again what `answer` claims of a refusal, only to keep its proof short.
+  spec refused = first_refusal(line, (old settings).measured.size > 0, (old raise).readings)
+  claim succeeds == (refused is none)
+  claim if fails refusal { refused == refusal }
+
   match commands.parse(line) {
     :tuning_change(change) => {
       apply_to_tuning(edit settings, change)
