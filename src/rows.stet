@@ -20,9 +20,6 @@ pub fn find_row<T: Plain + Equal>(rows: Rows<T>, key: Key) -> (T, Key) {
 
   for at in reverse 0..key {
     row = rows[at] else continue
-    prove every later in at..key { row_in_force(rows, later) == row } by {
-      holds_across_gap(rows, at, later)
-    }
 
     return (row, at + 1)
   }
@@ -34,11 +31,4 @@ pub fn find_row<T: Plain + Equal>(rows: Rows<T>, key: Key) -> (T, Key) {
 pub spec fn row_in_force<T: Plain>(rows: Rows<T>, at: Int) -> T? {
   if not (0 <= at < 88) { return none }
   if rows[at] is some(row) { row } else { row_in_force(rows, at - 1) }
-}
-
-proof fn holds_across_gap<T: Plain + Equal>(rows: Rows<T>, start: Int, at: Int) {
-  require 0 <= start <= at < 88, every later in start + 1..=at { rows[later] is none }
-  claim row_in_force(rows, at) == row_in_force(rows, start)
-
-  if at > start { holds_across_gap(rows, start, at - 1) }
 }

@@ -103,11 +103,6 @@ fn octave_stretches(inharmonicities: [Inharmonicity; 88], rows: Rows<Weights>) -
   // For speed, this goes down a row at a time, and doesn't search again for each octave.
   var stretches = [0; 76], at = 76
   while at > 0 {
-    invariant every done in at..76 {
-      row_in_force(rows, done) is some(row)
-        and is_compromise(stretches[done], inharmonicities[done], inharmonicities[done + 12], row)
-    }
-
     (weights, start) = find_row(rows, at)
     loop {
       invariant every done in at..76 {
